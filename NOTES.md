@@ -1,0 +1,16 @@
+# Notes
+
+## Open questions
+- **Should each copy of a repeat start on a new sheet?** The spec names only a change of paper as a
+  reason for a blank, so it doesn't: in `(1-3)*2`, the second page 1 is on the back of page 3. That
+  matters if the copies are to be handed out separately.
+- **Which tray feeds a sheet whose two pages name different trays of the same paper?** We take the
+  front's, so a tray that's only asked for on a back is never drawn from.
+
+## Rules that must always hold
+1. Every page comes out in the order that I asked for, exactly as many times as I asked.
+2. Every page is printed on the paper that I chose for it, on the back of a sheet as on the front.
+3. A back is blank only if the next page needs different paper, or the job is over. Two trays that
+   hold the same paper never cause a blank.
+4. The plan never has a page that my document doesn't have, or a tray that isn't in my file.
+5. If I make a mistake, I'm told where it is, and I get no part of a plan.
