@@ -1,0 +1,74 @@
+// The printer's trays, and the file that says which paper is in each.
+import unicode
+
+// A tray's name is made of these, both in the file and in an expression.
+pub const name_characters = ascii_set_where(c => c.is_letter() or c.is_digit() or c is '_' | '-')
+
+pub type Tray {
+  pub readonly name: Text,
+  pub readonly paper: Text,      // as the operator spelled it
+  pub readonly paper_key: Text,  // equal for two trays if they hold the same paper
+}
+
+pub fn Tray.new(name: Str, paper: Str) -> Tray {
+  spaced = unicode.words(paper).join(" ")
+  Tray { name, paper: spaced, paper_key: unicode.name_key(spaced) }
+}
+
+// The keys are the names in lower case, in the order of the file.
+pub type Trays { by_name: Map<Text, Frozen<Tray>>, pub readonly default: Frozen<Tray> }
+
+pub fn Trays.find(self, name: Str) -> Frozen<Tray>? { @by_name.get(name.lower_ascii()) }
+
+pub fn Trays.names(self) -> List<Text> { @by_name.map((_, tray) => tray.name) }
+
+pub table LineProblem | message: Str {
+  no_equals_sign      | "expected a tray and its paper, as in: upper = A4 plain"
+  bad_name            | "a tray's name is one word of A to Z, digits, _ and -"
+  no_paper            | "expected a paper after the ="
+  unprintable_paper   | "the paper's name has a control character in it"
+  repeated_name       | "this tray is already listed"
+}
+
+pub type FileError = no_trays | bad_line(number: Int, problem: LineProblem)
+
+FileError is Shown {
+  fn text(self) -> Text {
+    match self {
+      :no_trays => "no trays are listed"
+      :bad_line(number, problem) => "line {number}: {problem.message}"
+    }
+  }
+}
+
+fn parse_line(line: Str) -> Tray {
+  (before, some(paper)) = line.cut('=') else fail LineProblem.no_equals_sign
+  name = unicode.trim(before)
+  if name.is_empty() or not name.bytes.all(c => name_characters.has(c)) {
+    fail LineProblem.bad_name
+  }
+
+  tray = Tray(name, paper)
+  if tray.paper.is_empty() { fail LineProblem.no_paper }
+  if tray.paper.chars.any(c => c.is_unsafe_to_print()) { fail LineProblem.unprintable_paper }
+
+  tray
+}
+
+// Reads lines such as "upper = A4 plain". The first tray is the default.
+pub fn parse(text: Str) -> Trays {
+  var by_name = Map<Text, Frozen<Tray>>()
+  for index, line in text.lines() {
+    // Only a whole line can be a comment, since papers have names like "20# bond" and "#10".
+    content = unicode.trim(line)
+    if content.is_empty() or content.starts_with("#") { continue }
+
+    tray = parse_line(content) catch problem { fail FileError.bad_line(index + 1, problem) }
+    key = tray.name.lower_ascii()
+    if by_name.has(key) { fail FileError.bad_line(index + 1, :repeated_name) }
+    by_name[key] = Frozen.of(tray)
+  }
+
+  default = by_name.values().first() else fail FileError.no_trays
+  Trays { by_name, default }
+}

@@ -1,0 +1,35 @@
+fn is_same_paper(a: Str, b: Str) -> Bool { Tray("a", a).paper_key == Tray("b", b).paper_key }
+
+test "the first tray is the default, and comments and blank lines are skipped" {
+  trays = parse("\u{feff}# Monday\r\n\r\n  Upper = A4 plain \r\n  # lower = A3\r\n2=card")
+  expect trays.names() == ["Upper", "2"]
+  expect trays.default.name == "Upper"
+  expect trays.default.paper == "A4 plain"
+}
+
+test "a tray is found by its whole name, in any case" {
+  trays = parse("upper = plain\nBy-pass_2 = card")
+  expect trays.find("by-PASS_2")?.paper == "card"
+  expect trays.find("up") is none
+}
+
+test "a paper's name may have # and = in it" {
+  expect parse("a = 20# bond, w=8.5").default.paper == "20# bond, w=8.5"
+  expect parse("a = envelope #10").default.paper == "envelope #10"
+}
+
+test "case, spacing and the way an accent is typed don't make a paper different" {
+  expect is_same_paper("A4 plain", " a4 \t PLAIN\u{a0}")
+  expect is_same_paper("Crème", "cre\u{300}me")
+  expect not is_same_paper("A4 80gsm", "A4 90gsm")
+  expect not is_same_paper("A4", "A4 card")
+}
+
+expect parse("") fails FileError.no_trays
+expect parse("# upper = A4\n\n") fails FileError.no_trays
+expect parse("\n# note\nupper A4") fails FileError.bad_line(3, :no_equals_sign)
+expect parse("= A4") fails FileError.bad_line(1, :bad_name)
+expect parse("card stock = A4") fails FileError.bad_line(1, :bad_name)
+expect parse("upper = \t") fails FileError.bad_line(1, :no_paper)
+expect parse("upper = A4\u{1b}[2J") fails FileError.bad_line(1, :unprintable_paper)
+expect parse("upper = A4\nUPPER = A4") fails FileError.bad_line(2, :repeated_name)
