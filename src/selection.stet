@@ -1,0 +1,109 @@
+// What an expression asks for, and the pages that this comes to.
+import ./trays { Tray }
+
+pub type PageNumber = Int where it >= 1
+pub type Times = Int where it >= 1
+
+pub type Selection =
+  | range(first: PageNumber, last: PageNumber)
+  | sequence(List<Frozen<Selection>>)
+  | repeat(Frozen<Selection>, Times)
+  | from_tray(Frozen<Selection>, Frozen<Tray>)
+
+// A page of the document, and the tray that was chosen for it.
+pub data Page { number: Int, tray: Frozen<Tray> }
+
+// The meaning of a selection, where `tray` is for the pages that don't choose their own.
+pub spec fn requested(selection: Selection, tray: Frozen<Tray>) -> [Page] {
+  match selection {
+    :range(first, last) => counted(first, last, tray)
+    :sequence(parts) => parts.flat_map(part => requested(part.value, tray))
+    :repeat(part, times) => copies(requested(part.value, tray), times)
+    :from_tray(part, chosen) => requested(part.value, chosen)
+  }
+}
+
+pub spec fn counted(first: PageNumber, last: PageNumber, tray: Frozen<Tray>) -> [Page] {
+  decreases (last - first).abs()
+  claim result.size == (last - first).abs() + 1
+  claim every at, page in result {
+    page.tray == tray and page.number == if first <= last { first + at } else { first - at }
+  }
+
+  start = [Page { number: first, tray }]
+  if first == last { return start }
+  start + counted(if first < last { first + 1 } else { first - 1 }, last, tray)
+}
+
+pub spec fn copies(pages: [Page], times: Int) -> [Page] {
+  if times <= 0 { [] } else { pages + copies(pages, times - 1) }
+}
+
+// Yields a selection's pages one at a time, so that a long job takes no more memory than a short
+// one. What comes next is at the end of `stack`.
+pub type Pages { stack: List<Pending> }
+
+data Pending { selection: Frozen<Selection>, tray: Frozen<Tray> }
+
+pub fn Pages.new(take selection: Selection, default_tray: Frozen<Tray>) -> Pages {
+  claim result.remaining() == requested(old selection, default_tray)
+
+  Pages { stack: [Pending { selection: Frozen.of(selection), tray: default_tray }] }
+}
+
+pub spec fn Pages.remaining(self) -> [Page] { stacked(@stack) }
+
+spec fn stacked(stack: [Pending]) -> [Page] {
+  top = stack.last() else return []
+  requested(top.selection.value, top.tray) + stacked(stack[..stack.size - 1])
+}
+
+pub Pages is Iterator {
+  fn next(edit self) -> Page? {
+    claim match result {
+      some(page) => (old self).remaining() == [page] + @remaining()
+      none => (old self).remaining().is_empty() and @remaining().is_empty()
+    }
+
+    while @stack.pop() is some(pending) {
+      invariant @remaining() == (old self).remaining()
+
+      tray = pending.tray
+      match pending.selection.value {
+        :range(first, last) => {
+          if first != last {
+            second = first + (last - first).sign()
+            @put_next(Frozen.of(:range(second, last)), tray)
+          }
+
+          return Page { number: first, tray }
+        }
+        :sequence(parts) => @put_all_next(parts, tray)
+        :repeat(part, times) => {
+          if times > 1 { @put_next(Frozen.of(:repeat(part, times - 1)), tray) }
+          @put_next(part, tray)
+        }
+        :from_tray(part, chosen) => @put_next(part, chosen)
+      }
+    }
+
+    none
+  }
+}
+
+fn Pages.put_next(edit self, selection: Frozen<Selection>, tray: Frozen<Tray>) {
+  claim @remaining() == requested(selection.value, tray) + (old self).remaining()
+
+  @stack.push(Pending { selection, tray })
+}
+
+fn Pages.put_all_next(edit self, parts: [Frozen<Selection>], tray: Frozen<Tray>) {
+  claim @remaining() == parts.flat_map(part => requested(part.value, tray)) + (old self).remaining()
+
+  for at, part in reverse parts {
+    invariant @remaining()
+      == parts[at..].flat_map(later => requested(later.value, tray)) + (old self).remaining()
+
+    @put_next(part, tray)
+  }
+}

@@ -1,0 +1,29 @@
+fn tray(name: Str) -> Frozen<Tray> { Frozen.of(Tray(name, "paper")) }
+
+fn range(first: PageNumber, last: PageNumber) -> Frozen<Selection> {
+  Frozen.of(:range(first, last))
+}
+
+// Shows each page as its tray and its number. The default tray is a.
+fn shown(selection: Selection) -> Text {
+  Pages(selection, tray("a")).map(page => "{page.tray.name}{page.number}").join(" ")
+}
+
+expect shown(:range(3, 3)) == "a3"
+expect shown(:range(1, 3)) == "a1 a2 a3"
+expect shown(:range(3, 1)) == "a3 a2 a1"
+expect shown(:sequence([range(5, 6), range(2, 1), range(5, 5)])) == "a5 a6 a2 a1 a5"
+expect shown(:repeat(range(1, 2), 3)) == "a1 a2 a1 a2 a1 a2"
+
+test "the innermost tray wins, and only for its own part" {
+  inner: Selection = :from_tray(range(2, 2), tray("c"))
+  group: Selection = :sequence([range(1, 1), Frozen.of(inner), range(3, 3)])
+  outer: Selection = :from_tray(Frozen.of(group), tray("b"))
+  expect shown(:sequence([Frozen.of(outer), range(4, 4)])) == "b1 c2 b3 a4"
+}
+
+test "the largest numbers don't overflow, and a job needn't fit in memory" {
+  most = Int.max_value()
+  expect Pages(:range(most - 1, most), tray("a")).map(page => page.number) == [most - 1, most]
+  expect Pages(:repeat(range(most, 1), most), tray("a")).get(2)?.number == most - 2
+}
