@@ -39,6 +39,19 @@ pub spec fn copies(pages: [Page], times: Int) -> [Page] {
   if times <= 0 { [] } else { pages + copies(pages, times - 1) }
 }
 
+pub spec fn is_within(selection: Selection, page_count: Int) -> Bool {
+  match selection {
+    :range(first, last) => first <= page_count and last <= page_count
+    :sequence(parts) => every part in parts { is_within(part.value, page_count) }
+    :repeat(part, _) | :from_tray(part, _) => is_within(part.value, page_count)
+  }
+}
+
+pub proof fn requests_only_real_pages(selection: Selection, tray: Frozen<Tray>, page_count: Int) {
+  require is_within(selection, page_count)
+  claim every page in requested(selection, tray) { 1 <= page.number <= page_count }
+}
+
 // Yields a selection's pages one at a time, so that a long job takes no more memory than a short
 // one. What comes next is at the end of `stack`.
 pub type Pages { stack: List<Pending> }

@@ -1,0 +1,63 @@
+import ./selection { Pages }
+
+// Shows each page of a 20-page document as its tray and its number, or else the mistake's column
+// and message. The default tray is a.
+fn shown(text: Str, page_count: PageNumber = 20) -> Text {
+  loaded = trays.parse("a = plain\nb = plain\nc = card") catch e { panic("{e}") }
+  parsed = parse(text, page_count, loaded) catch e { return "{e.column}: {e.message}" }
+  Pages(parsed, loaded.default).map(page => "{page.tray.name}{page.number}").join(" ")
+}
+
+test "pages and ranges come out as written" {
+  expect shown("3") == "a3"
+  expect shown("1-3,20-18,2,2-2") == "a1 a2 a3 a20 a19 a18 a2 a2"
+  expect shown("last, 19-last, last-19") == "a20 a19 a20 a20 a19"
+  expect shown(" ( 01 - 2 ) * 2 @ b ,\n\t3 ") == "b1 b2 b1 b2 a3"
+}
+
+test "a repeat covers the whole range or group before it" {
+  expect shown("1, 3*2") == "a1 a3 a3"
+  expect shown("1-2*2") == "a1 a2 a1 a2"
+  expect shown("1, (2, (3)*2)*2, 4") == "a1 a2 a3 a3 a2 a3 a3 a4"
+  expect shown("1*2*3") == "a1 a1 a1 a1 a1 a1"
+}
+
+test "the innermost tray wins, and ends with its part" {
+  expect shown("1-2@c, 3") == "c1 c2 a3"
+  expect shown("(1, 2@c, (3, 4@a))@B, 5") == "b1 c2 b3 a4 a5"
+  expect shown("(1@c)@b") == "c1"
+  expect shown("1@c*2, 2*2@c") == "c1 c1 c2 c2"
+}
+
+test "a page has to be in the document" {
+  expect shown("0") == "1: there's no page 0: the document has pages 1 to 20"
+  expect shown("1- 21") == "4: there's no page 21: the document has pages 1 to 20"
+  expect shown("2", page_count: 1) == "1: there's no page 2: the document has only page 1"
+  expect shown("18446744073709551617")
+    == "1: there's no page 18446744073709551617: the document has pages 1 to 20"
+}
+
+test "a part has one tray, which has to be in the file" {
+  expect shown("1@") == "3: expected a tray's name after the @"
+  expect shown("1@card") == "3: there's no tray named card: the file lists a, b, c"
+  expect shown("(1@d)@a") == "4: there's no tray named d: the file lists a, b, c"
+  expect shown("1@a*2@b") == "6: this part already has a tray"
+}
+
+test "a repeat needs a positive number" {
+  expect shown("1*-2") == "3: expected a number of times after the *"
+  expect shown("1*0") == "3: a part has to be printed at least once"
+  expect shown("1*9223372036854775808") == "3: this number is too large"
+}
+
+test "a mistake in the syntax is pointed at" {
+  expect shown("") == "1: expected a page number, last or ("
+  expect shown("1, ") == "4: expected a page number, last or ("
+  expect shown("()") == "2: expected a page number, last or ("
+  expect shown("lastly") == "1: expected a page number, last or ("
+  expect shown("1-(2)") == "3: expected a page number or last"
+  expect shown("1 2") == "3: expected a comma, *TIMES, @TRAY or the end"
+  expect shown("(1-2-3)") == "5: expected a comma, *TIMES, @TRAY or )"
+  expect shown("1, (2, (3)") == "4: this ( is never closed"
+  expect shown("(1))") == "4: this ) closes no group"
+}
