@@ -1,0 +1,27 @@
+// The text that the operator sees.
+import ./duplex { Sheet }
+import ./trays { Trays }
+
+// The widths of the plan's columns. Sheets are printed as they're planned, so the widths come from
+// the largest page number and the longest tray name that could appear.
+pub type Columns { tray_width: Int, page_width: Int }
+
+pub fn Columns.new(page_count: Int, trays: Trays) -> Columns {
+  var tray_width = "Tray".size
+  for name in trays.names() { tray_width = max(tray_width, name.size) }
+  Columns { tray_width, page_width: max("Front".size, "{page_count}".size) }
+}
+
+pub fn Columns.heading(self) -> Text { @row("Sheet", "Tray", "Front", "Back", "Paper") }
+
+pub fn Columns.sheet_row(self, number: Int, sheet: Sheet) -> Text {
+  tray = sheet.front.tray
+  back = if sheet.back is some(page) { "{page.number}" } else { "blank" }
+  @row("{number}", tray.name, "{sheet.front.number}", back, tray.paper)
+}
+
+// The paper is last because it's the only cell that may have spaces in it.
+fn Columns.row(self, sheet: Str, tray: Str, front: Str, back: Str, paper: Str) -> Text {
+  sides = "{front.pad_start(@page_width)}  {back.pad_start(@page_width)}"
+  "{sheet.pad_start("Sheet".size)}  {tray.pad_end(@tray_width)}  {sides}  {paper}\n"
+}
