@@ -55,7 +55,7 @@ fn main() -> u8 {
   }
 
   wanted = expression.parse(options.expression, options.page_count, loaded) catch e {
-    return Failure.mistake.report("{e}")
+    return Failure.mistake.report(report.point_at(e, options.expression))
   }
 
   sheets = Sheets(Pages(wanted, loaded.default))

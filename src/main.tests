@@ -57,13 +57,27 @@ test "the columns fit long page numbers and short tray names" with scenarios {
 
 test "a mistake prints no part of the plan" with scenarios {
   with_tool(() => {
-    expect plan("1-10, 21")
-      == refused(1, "there's no page 21: the document has pages 1 to 20, on line 1, column 7")
+    expect plan("1-10, 21") == refused(1, """
+      there's no page 21: the document has pages 1 to 20
+        1-10, 21
+              ^
+      """)
 
     write_file("trays", "upper = A4\nupper = A3\n")
     expect plan("1") == refused(1, "trays: line 2: this tray is already listed")
     write_file("trays", "")
     expect plan("1") == refused(1, "trays: no trays are listed")
+  })
+}
+
+test "the caret is under the mistake, whatever is around it" with scenarios {
+  no_page = "expected a page number, last or ("
+  with_tool(() => {
+    expect plan("") == refused(1, "{no_page}\n  \n  ^")
+    expect plan("1,") == refused(1, "{no_page}\n  1,\n    ^")
+    expect plan("1,\n") == refused(1, "{no_page}\n  \n  ^")
+    expect plan("1,\r\n\t2,,\r\n3") == refused(1, "{no_page}\n   2,,\n     ^")
+    expect plan("1,é\u{1b}[31m") == refused(1, "{no_page}\n  1,é\u{fffd}[31m\n    ^")
   })
 }
 

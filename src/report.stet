@@ -1,4 +1,6 @@
 // The text that the operator sees.
+import printf
+import scan
 import ./duplex { Sheet }
 import ./trays { Trays }
 
@@ -24,4 +26,12 @@ pub fn Columns.sheet_row(self, number: Int, sheet: Sheet) -> Text {
 fn Columns.row(self, sheet: Str, tray: Str, front: Str, back: Str, paper: Str) -> Text {
   sides = "{front.pad_start(@page_width)}  {back.pad_start(@page_width)}"
   "{sheet.pad_start("Sheet".size)}  {tray.pad_end(@tray_width)}  {sides}  {paper}\n"
+}
+
+// Shows the message, the line of the expression that it's about, and a caret under the mistake.
+// All that comes before a mistake is ASCII, so each character there takes one column.
+pub fn point_at(mistake: scan.ParseError, expression: Str) -> Text {
+  line = expression.split('\n').get(mistake.line - 1) else panic("the mistake is in the expression")
+  shown = printf.replace_control_chars(line.trim_end().replace("\t", " "))
+  "{mistake.message}\n  {shown}\n  {"^".pad_start(mistake.column)}"
 }
