@@ -1,4 +1,5 @@
 // These tests run the real main on a simulated machine.
+import shlex
 import server/scenarios { CommandResult, run_command, start_command, write_file }
 
 const tray_file = "upper = A4 plain\nlower = a4  Plain\ncard = A4 card stock\n"
@@ -98,5 +99,91 @@ test "a reader that goes away ends the tool with 141" with scenarios {
     process = start_command("1-20 -p 20 -t trays")
     process.close_output()
     expect process.wait_for_exit(1m) == 141
+  })
+}
+
+// Replaces one character of a valid expression, or cuts the expression off there.
+test "a damaged expression gets a whole plan or a caret" (position: u8, typed: Char?)
+    with scenarios {
+  valid = "1@card, (2-last,\n(3)*2@lower)*2"
+  at = Int(position) % valid.size
+  damaged = if typed is some(c) { "{valid[..at]}{c}{valid[at + 1..]}" } else { "{valid[..at]}" }
+  with_tool(() => {
+    outcome = run_command(shlex.join(["-p", "20", "-t", "trays", "--", damaged]))
+    if outcome.exit_code == 0 {
+      expect outcome.stdout.lines().size > 1 and outcome.stderr.is_empty()
+    } else {
+      expect outcome.exit_code == 1 and outcome.stdout.is_empty()
+      expect outcome.stderr.lines().size == 3 and outcome.stderr.ends_with("^\n")
+    }
+  })
+}
+
+// The rest is a slow model of the spec, which calls none of the program's code.
+table Source | paper: Str {
+  upper      | "A4 plain"
+  lower      | "a4 Plain"
+  card       | "A4 card stock"
+}
+
+type Number = Int where 1 <= it <= 5
+type Copies = Int where 1 <= it <= 3
+
+type Job =
+  | page(Number)
+  | range(Number, Number)
+  | both(Job, Job)
+  | repeat(Job, Copies)
+  | from_tray(Job, Source)
+
+fn Job.written(self) -> Text {
+  match self {
+    :page(number) => "{number}"
+    :range(from, to) => "{from}-{to}"
+    :both(first, second) => "{first.written()}, {second.written()}"
+    :repeat(part, copies) => "{part.grouped()}*{copies}"
+    :from_tray(part, source) => "{part.grouped()}@{source.name}"
+  }
+}
+
+fn Job.grouped(self) -> Text {
+  if self is :page(_) | :range(_, _) { @written() } else { "({@written()})" }
+}
+
+// A page's source is none until some part around it chooses one.
+fn Job.pages(self) -> List<(Int, Source?)> {
+  match self {
+    :page(number) => [(number, none)]
+    :range(from, to) => {
+      var pages = List<(Int, Source?)>()
+      for number in min(from, to)..=max(from, to) { pages.push((number, none)) }
+      if from <= to { pages } else { pages.reversed() }
+    }
+    :both(first, second) => first.pages() + second.pages()
+    :repeat(part, copies) => part.pages().repeat(copies)
+    :from_tray(part, source) => part.pages().map(((number, own)) => (number, some(own else source)))
+  }
+}
+
+// Each run of pages on one paper is cut into pairs.
+fn expected_rows(job: Job) -> List<Text> {
+  pages = job.pages().map(((number, source)) => (number, source else Source.upper))
+  var rows: List<Text> = ["Sheet Tray Front Back Paper"]
+  for run in pages.chunks_by(((_, source)) => source is :card) {
+    for pair in run.chunks(2) {
+      (front, source) = pair[0]
+      back = if pair.size == 2 { "{pair[1].0}" } else { "blank" }
+      rows.push("{rows.size} {source.name} {front} {back} {source.paper}")
+    }
+  }
+
+  rows
+}
+
+test "the printed plan matches the model" (job: Job) with scenarios {
+  with_tool(() => {
+    outcome = plan(job.written())
+    expect outcome.exit_code == 0
+    expect outcome.stdout.lines().map(line => line.words().list().join(" ")) == expected_rows(job)
   })
 }
