@@ -1,0 +1,31 @@
+#!/bin/sh
+# Runs long, wide and deep jobs through the built program, $PROGRAM. The expressions are close to
+# the 128 KiB that Linux allows for one argument.
+set -eu
+
+printf 'upper = plain\nlower = plain\ncard = card\n' > trays
+
+# Checks the last row of the plan for an expression, apart from its spacing.
+expect_last_row() {
+  { "$PROGRAM" "$1" --pages 1000 --trays trays && touch finished; } | tail -n 1 > row
+  rm finished
+  row=$(tr -s ' ' < row | sed 's/^ //')
+  [ "$row" = "$2" ] || { echo "expected '$2', but got '$row'"; exit 1; }
+}
+
+repeated() { yes "$1" | head -n "$2" | tr -d '\n'; }
+
+# Ten million pages, on 501 sheets for each copy.
+expect_last_row '(1-999, last@card)*10000' '5010000 card 1000 blank card'
+
+expect_last_row "$(repeated '1,' 65000)2@lower" '32501 lower 2 blank plain'
+expect_last_row "$(repeated '(' 65000)1-2$(repeated ')' 65000)" '1 upper 1 2 plain'
+expect_last_row "$(repeated '(' 32000)1$(repeated ',2)' 32000)" '16001 upper 2 blank plain'
+expect_last_row "1$(repeated '*1' 65000)" '1 upper 1 blank plain'
+
+seq 100000 | sed 's/.*/t& = paper &/' > trays
+expect_last_row '1, 2@t100000' '2 t100000 2 blank paper 100000'
+
+# A job that could never fit in memory starts to print at once.
+"$PROGRAM" '1-last*9223372036854775807' --pages 9223372036854775807 --trays trays | head -n 3 > out
+[ "$(wc -l < out)" -eq 3 ]
