@@ -14,3 +14,16 @@
    hold the same paper never cause a blank.
 4. The plan never has a page that my document doesn't have, or a tray that isn't in my file.
 5. If I make a mistake, I'm told where it is, and I get no part of a plan.
+
+## Other rules
+- Spaces and line breaks may go between any two tokens of an expression. Parts need commas between
+  them, and no expression, group or part may be empty.
+- A page outside the document is refused, even as the end of a range. So is `*0`.
+- Repeats multiply, as in `1*2*3`. A part may name only one tray, so `1@a@b` is refused.
+- An unknown tray is refused even if inner trays would override it on every page.
+- The tray file is UTF-8. It's refused if it lists no tray, lists one twice, or has one with no paper
+  or with a control character in its paper. Leave an empty tray out.
+- Only the first mistake is reported.
+- A page count or a repeat has to fit in a signed 64-bit number. A job's length and nesting have no
+  limit, and the plan is printed as it's made. Past sheet 99,999, the rows shift to the right.
+- If the plan's reader goes away, as with `| head`, the command ends quietly with 141.
