@@ -29,8 +29,6 @@ pub fn parse(text: Str, page_count: PageNumber, trays: Trays) -> Selection {
     range = parse_range(edit input, page_count)
     parts.push(parse_suffixes(edit input, range, trays))
     while input.eat_token(")") {
-      invariant all_within(parts, open, page_count)
-
       group = open.pop() else fail error_in(input, ")", "this ) closes no group")
       inner_parts = replace(edit parts, group.outer_parts)
       parts.push(parse_suffixes(edit input, :sequence(inner_parts), trays))

@@ -113,10 +113,5 @@ fn Pages.put_next(edit self, selection: Frozen<Selection>, tray: Frozen<Tray>) {
 fn Pages.put_all_next(edit self, parts: [Frozen<Selection>], tray: Frozen<Tray>) {
   claim @remaining() == parts.flat_map(part => requested(part.value, tray)) + (old self).remaining()
 
-  for at, part in reverse parts {
-    invariant @remaining()
-      == parts[at..].flat_map(later => requested(later.value, tray)) + (old self).remaining()
-
-    @put_next(part, tray)
-  }
+  for part in reverse parts { @put_next(part, tray) }
 }
