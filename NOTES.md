@@ -22,7 +22,9 @@
 - Repeats multiply, as in `1*2*3`. A part may name only one tray, so `1@a@b` is refused.
 - An unknown tray is refused even if inner trays would override it on every page.
 - The tray file is UTF-8. It's refused if it lists no tray, lists one twice, or has one with no paper
-  or with a control character in its paper. Leave an empty tray out.
+  or with a control character in its paper. A tab is only spacing. Leave an empty tray out.
+- The tray file's lines end with LF or CR LF. Any other line break in the middle of a line, such as a
+  CR alone, is refused even in a comment, since it could hide a tray.
 - Only the first mistake is reported.
 - A page count or a repeat has to fit in a signed 64-bit number. A job's length and nesting have no
   limit, and the plan is printed as it's made. Past sheet 99,999, the rows shift to the right.

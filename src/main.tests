@@ -66,6 +66,12 @@ test "a mistake prints no part of the plan" with scenarios {
 
     write_file("trays", "upper = A4\nupper = A3\n")
     expect plan("1") == refused(1, "trays: line 2: this tray is already listed")
+    write_file("trays", "a = A4\rb = card\r")
+    expect plan("1") == refused(
+      1,
+      "trays: line 1: a line has to end with LF or CR LF, and not with another line break",
+    )
+
     write_file("trays", "")
     expect plan("1") == refused(1, "trays: no trays are listed")
   })

@@ -23,6 +23,7 @@ pub fn Trays.find(self, name: Str) -> Frozen<Tray>? { @by_name.get(name.lower_as
 pub fn Trays.names(self) -> List<Text> { @by_name.map((_, tray) => tray.name) }
 
 pub table LineProblem | message: Str {
+  stray_line_break    | "a line has to end with LF or CR LF, and not with another line break"
   no_equals_sign      | "expected a tray and its paper, as in: upper = A4 plain"
   bad_name            | "a tray's name is one word of A to Z, digits, _ and -"
   no_paper            | "expected a paper after the ="
@@ -39,6 +40,11 @@ FileError is Shown {
       :bad_line(number, problem) => "line {number}: {problem.message}"
     }
   }
+}
+
+// An editor may show any of these as the end of a line, though `lines` doesn't split there.
+fn is_line_break(c: Char) -> Bool {
+  c is '\r' | '\u{b}' | '\u{c}' | '\u{85}' | '\u{2028}' | '\u{2029}'
 }
 
 fn parse_line(line: Str) -> Tray {
@@ -59,8 +65,11 @@ fn parse_line(line: Str) -> Tray {
 pub fn parse(text: Str) -> Trays {
   var by_name = Map<Text, Frozen<Tray>>()
   for index, line in text.lines() {
-    // Only a whole line can be a comment, since papers have names like "20# bond" and "#10".
+    // This comes first, since a comment could swallow the next tray just as a paper could.
     content = unicode.trim(line)
+    if content.chars.any(is_line_break) { fail FileError.bad_line(index + 1, :stray_line_break) }
+
+    // Only a whole line can be a comment, since papers have names like "20# bond" and "#10".
     if content.is_empty() or content.starts_with("#") { continue }
 
     tray = parse_line(content) catch problem { fail FileError.bad_line(index + 1, problem) }

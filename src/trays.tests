@@ -33,3 +33,22 @@ expect parse("card stock = A4") fails FileError.bad_line(1, :bad_name)
 expect parse("upper = \t") fails FileError.bad_line(1, :no_paper)
 expect parse("upper = A4\u{1b}[2J") fails FileError.bad_line(1, :unprintable_paper)
 expect parse("upper = A4\nUPPER = A4") fails FileError.bad_line(2, :repeated_name)
+
+test "a line break other than LF or CR LF can't hide a tray in a paper or a comment" {
+  end = each("\r", "\u{b}", "\u{c}", "\u{85}", "\u{2028}", "\u{2029}")
+  expect parse("a = A4{end}b = card{end}") fails FileError.bad_line(1, :stray_line_break)
+  expect parse("a = A4\nb ={end}card") fails FileError.bad_line(2, :stray_line_break)
+  expect parse("# Monday{end}b = card\na = A4") fails FileError.bad_line(1, :stray_line_break)
+
+  // At either end of a line it hides nothing, so it's only spacing.
+  expect parse("{end}\n{end}a = A4{end}\r\nb = card{end}").names() == ["a", "b"]
+}
+
+test "a tab is the only control character that may be inside a paper's name" {
+  for code in 0..0xa0 {
+    if code is 0x20..=0x7e or code == '\t' { continue }
+    expect parse("a = A4{Char(u8(code))}plain") fails FileError.bad_line(_, _)
+  }
+
+  expect parse("a\t=\tA4\tplain").default.paper == "A4 plain"
+}
