@@ -1,4 +1,5 @@
 // Lays pages out on the two sides of sheets.
+import unicode
 import ./selection { Page, Pages }
 
 // A sheet is drawn from its front page's tray. A back that's none stays blank.
@@ -47,7 +48,10 @@ pub spec fn layout(pages: [Page]) -> [Sheet] {
   }
 }
 
-pub spec fn same_paper(a: Page, b: Page) -> Bool { a.tray.paper_key == b.tray.paper_key }
+// This goes by the papers that the file names, and not by the keys that the code compares.
+pub spec fn same_paper(a: Page, b: Page) -> Bool {
+  unicode.name_key(a.tray.paper) == unicode.name_key(b.tray.paper)
+}
 
 pub spec fn sides(sheet: Sheet) -> [Page] {
   if sheet.back is some(back) { [sheet.front, back] } else { [sheet.front] }

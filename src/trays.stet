@@ -9,16 +9,28 @@ pub type Tray {
   pub readonly paper: Text,      // as the operator spelled it
   pub readonly paper_key: Text,  // equal for two trays if they hold the same paper
 }
+  // The key comes from the paper that the plan shows, and from nothing else.
+  claim @paper_key == unicode.name_key(@paper)
 
 pub fn Tray.new(name: Str, paper: Str) -> Tray {
+  claim result.name == name and result.paper == unicode.words(paper).join(" ")
+
   spaced = unicode.words(paper).join(" ")
   Tray { name, paper: spaced, paper_key: unicode.name_key(spaced) }
 }
 
 // The keys are the names in lower case, in the order of the file.
 pub type Trays { by_name: Map<Text, Frozen<Tray>>, pub readonly default: Frozen<Tray> }
+  claim every key, tray in @by_name { key == tray.name.lower_ascii() }
+  claim @by_name.values().first() == @default
 
-pub fn Trays.find(self, name: Str) -> Frozen<Tray>? { @by_name.get(name.lower_ascii()) }
+pub spec fn Trays.listed(self) -> [Frozen<Tray>] { @by_name.values() }
+
+pub fn Trays.find(self, name: Str) -> Frozen<Tray>? {
+  claim result == @listed().first_where(tray => tray.name.lower_ascii() == name.lower_ascii())
+
+  @by_name.get(name.lower_ascii())
+}
 
 pub fn Trays.names(self) -> List<Text> { @by_name.map((_, tray) => tray.name) }
 
@@ -47,7 +59,28 @@ fn is_line_break(c: Char) -> Bool {
   c is '\r' | '\u{b}' | '\u{c}' | '\u{85}' | '\u{2028}' | '\u{2029}'
 }
 
+// Whether a line, once it's trimmed, is neither blank nor a comment.
+spec fn is_entry(content: Str) -> Bool { content.size > 0 and content[0] != '#' }
+
+// Whether this is the tray that a trimmed line describes.
+spec fn describes(entry: Str, tray: Tray) -> Bool {
+  (name, some(paper)) = entry.cut('=') else return false
+  tray.name == unicode.trim(name) and tray.paper == unicode.words(paper).join(" ")
+}
+
+// Whether these are just the trays that the lines describe, in the same order.
+pub spec fn lists(lines: [Str], listed: [Frozen<Tray>]) -> Bool {
+  line = lines.last() else return listed.is_empty()
+  earlier = lines[..lines.size - 1]
+  if not is_entry(unicode.trim(line)) { return lists(earlier, listed) }
+
+  tray = listed.last() else return false
+  describes(unicode.trim(line), tray.value) and lists(earlier, listed[..listed.size - 1])
+}
+
 fn parse_line(line: Str) -> Tray {
+  claim if succeeds { describes(line, result) }
+
   (before, some(paper)) = line.cut('=') else fail LineProblem.no_equals_sign
   name = unicode.trim(before)
   if name.is_empty() or not name.bytes.all(c => name_characters.has(c)) {
@@ -63,8 +96,14 @@ fn parse_line(line: Str) -> Tray {
 
 // Reads lines such as "upper = A4 plain". The first tray is the default.
 pub fn parse(text: Str) -> Trays {
+  claim if succeeds { lists(text.lines(), result.listed()) }
+
   var by_name = Map<Text, Frozen<Tray>>()
-  for index, line in text.lines() {
+  lines = text.lines()
+  for index, line in lines {
+    invariant lists(lines[..index], by_name.values())
+    invariant every key, tray in by_name { key == tray.name.lower_ascii() }
+
     // This comes first, since a comment could swallow the next tray just as a paper could.
     content = unicode.trim(line)
     if content.chars.any(is_line_break) { fail FileError.bad_line(index + 1, :stray_line_break) }
