@@ -126,10 +126,56 @@ test "a damaged expression gets a whole plan or a caret" (position: u8, typed: C
 }
 
 // The rest is a slow model of the spec, which calls none of the program's code.
-table Source | paper: Str {
-  upper      | "A4 plain"
-  lower      | "a4 Plain"
-  card       | "A4 card stock"
+
+// These are all different papers, though each is close to another. `respelled` is the same paper.
+table Stock | usual: Str      | respelled: Str {
+  plain     | "A4 plain"      | "a4 PLAIN"
+  heavy     | "A4 plain 120"  | "a4 Plain 120"
+  bond      | "20# bond, w=8" | "20# BOND, W=8"
+  wide_bond | "20# bond, w=9" | "20# Bond, w=9"
+  creme     | "creme"         | "Creme"
+  accented  | "crème"         | "CRE\u{300}ME"
+}
+
+table Spacing | text: Str {
+  single      | " "
+  wide        | "  \t"
+  no_break    | "\u{a0}"
+}
+
+table LineEnd | text: Str {
+  lf          | "\n"
+  cr_lf       | "\r\n"
+  blank_line  | "\n \n"
+  comment     | "\n # upper = tissue\n"
+}
+
+type Source = upper | lower | by_pass
+
+// What's in one tray, and how its line is written.
+data Load { stock: Stock, is_respelled: Bool, spacing: Spacing, end: LineEnd }
+
+fn Load.paper(self) -> Str {
+  if @is_respelled { @stock.respelled } else { @stock.usual }
+}
+
+data Printer { loads: [Load; 3], default: Source, shouts_names: Bool }
+
+fn Printer.load(self, source: Source) -> Load { @loads[Int(source)] }
+
+// The file may have the names in capitals, though the expression never does.
+fn Printer.name(self, source: Source) -> Text {
+  if @shouts_names { source.name.upper_ascii() } else { source.name }
+}
+
+fn Printer.written(self) -> Text {
+  lines = Source.all.sorted_by(source => source != @default).map(source => {
+    load = @load(source)
+    line = " {@name(source)} = {load.paper()} "
+    "{line.replace(" ", load.spacing.text)}{load.end.text}"
+  })
+
+  lines.join("")
 }
 
 type Number = Int where 1 <= it <= 5
@@ -172,24 +218,44 @@ fn Job.pages(self) -> List<(Int, Source?)> {
 }
 
 // Each run of pages on one paper is cut into pairs.
-fn expected_rows(job: Job) -> List<Text> {
-  pages = job.pages().map(((number, source)) => (number, source else Source.upper))
+fn expected_rows(job: Job, printer: Printer) -> List<Text> {
+  pages = job.pages().map(((number, source)) => (number, source else printer.default))
   var rows: List<Text> = ["Sheet Tray Front Back Paper"]
-  for run in pages.chunks_by(((_, source)) => source is :card) {
+  for run in pages.chunks_by(((_, source)) => printer.load(source).stock) {
     for pair in run.chunks(2) {
       (front, source) = pair[0]
       back = if pair.size == 2 { "{pair[1].0}" } else { "blank" }
-      rows.push("{rows.size} {source.name} {front} {back} {source.paper}")
+      rows.push("{rows.size} {printer.name(source)} {front} {back} {printer.load(source).paper()}")
     }
   }
 
   rows
 }
 
-test "the printed plan matches the model" (job: Job) with scenarios {
-  with_tool(() => {
-    outcome = plan(job.written())
-    expect outcome.exit_code == 0
-    expect outcome.stdout.lines().map(line => line.words().list().join(" ")) == expected_rows(job)
-  })
+fn expect_model_plan(job: Job, printer: Printer) {
+  write_file("trays", printer.written())
+  outcome = plan(job.written())
+  expect outcome.exit_code == 0 and outcome.stderr.is_empty()
+  expect outcome.stdout.lines().map(line => line.words().list().join(" "))
+    == expected_rows(job, printer)
+}
+
+test "the printed plan matches the model" (job: Job, printer: Printer) with scenarios {
+  with_tool(() => expect_model_plan(job, printer))
+}
+
+// Generated jobs seldom put two spellings of one paper on a sheet, so this tries every pair.
+test "two pages share a sheet just when their papers are the same" with scenarios {
+  front = Load { stock: each(Stock.all), is_respelled: false, spacing: :single, end: :lf }
+  with_tool(
+    () => for stock in Stock.all {
+      for spacing in Spacing.all {
+        for is_respelled in [false, true] {
+          back = Load { stock, is_respelled, spacing, end: :lf }
+          printer = Printer { loads: [front, back, back], default: :upper, shouts_names: false }
+          expect_model_plan(:both(:page(1), :from_tray(:page(2), :lower)), printer)
+        }
+      }
+    }
+  )
 }
