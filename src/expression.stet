@@ -15,11 +15,11 @@ data OpenGroup { start: Size, outer_parts: List<Frozen<Selection>> }
 
 // Open groups are kept in a list and not on the call stack, so they can nest to any depth.
 pub fn parse(text: Str, page_count: PageNumber, trays: Trays) -> Selection {
-  claim if succeeds { is_within(result, page_count) }
+  claim if succeeds { is_within(result, page_count, trays) }
 
   var input = scan.new(text), open = List<OpenGroup>(), parts = List<Frozen<Selection>>()
   loop {
-    invariant all_within(parts, open, page_count)
+    invariant all_within(parts, open, page_count, trays)
 
     if input.eat_token("(") {
       open.push(OpenGroup { start: input.offset() - 1, outer_parts: replace(edit parts, []) })
@@ -47,9 +47,14 @@ pub fn parse(text: Str, page_count: PageNumber, trays: Trays) -> Selection {
   :sequence(parts)
 }
 
-spec fn all_within(parts: [Frozen<Selection>], open: [OpenGroup], page_count: Int) -> Bool {
-  (every part in parts { is_within(part.value, page_count) }) and every group in open {
-    every part in group.outer_parts { is_within(part.value, page_count) }
+spec fn all_within(
+  parts: [Frozen<Selection>],
+  open: [OpenGroup],
+  page_count: Int,
+  trays: Trays,
+) -> Bool {
+  (every part in parts { is_within(part.value, page_count, trays) }) and every group in open {
+    every part in group.outer_parts { is_within(part.value, page_count, trays) }
   }
 }
 
@@ -78,7 +83,7 @@ fn parse_page(edit input: Scanner, page_count: PageNumber) -> PageNumber? {
 fn parse_suffixes(edit input: Scanner, take base: Selection, trays: Trays) -> Frozen<Selection> {
   claim if succeeds {
     every page_count: Int {
-      is_within(result.value, page_count) == is_within(old base, page_count)
+      is_within(result.value, page_count, trays) == is_within(old base, page_count, trays)
     }
   }
 

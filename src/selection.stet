@@ -1,5 +1,5 @@
 // What an expression asks for, and the pages that this comes to.
-import ./trays { Tray }
+import ./trays { Tray, Trays }
 
 pub type PageNumber = Int where it >= 1
 pub type Times = Int where it >= 1
@@ -39,17 +39,26 @@ pub spec fn copies(pages: [Page], times: Int) -> [Page] {
   if times <= 0 { [] } else { pages + copies(pages, times - 1) }
 }
 
-pub spec fn is_within(selection: Selection, page_count: Int) -> Bool {
+// Whether a selection names only pages that the document has, and trays that the file lists.
+pub spec fn is_within(selection: Selection, page_count: Int, trays: Trays) -> Bool {
   match selection {
     :range(first, last) => first <= page_count and last <= page_count
-    :sequence(parts) => every part in parts { is_within(part.value, page_count) }
-    :repeat(part, _) | :from_tray(part, _) => is_within(part.value, page_count)
+    :sequence(parts) => every part in parts { is_within(part.value, page_count, trays) }
+    :repeat(part, _) => is_within(part.value, page_count, trays)
+    :from_tray(part, tray) => trays.listed().has(tray) and is_within(part.value, page_count, trays)
   }
 }
 
-pub proof fn requests_only_real_pages(selection: Selection, tray: Frozen<Tray>, page_count: Int) {
-  require is_within(selection, page_count)
-  claim every page in requested(selection, tray) { 1 <= page.number <= page_count }
+pub proof fn requests_only_real_pages_and_trays(
+  selection: Selection,
+  tray: Frozen<Tray>,
+  page_count: Int,
+  trays: Trays,
+) {
+  require is_within(selection, page_count, trays), trays.listed().has(tray)
+  claim every page in requested(selection, tray) {
+    1 <= page.number <= page_count and trays.listed().has(page.tray)
+  }
 }
 
 // Yields a selection's pages one at a time, so that a long job takes no more memory than a short
