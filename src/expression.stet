@@ -4,9 +4,11 @@
 //     part = ( page [ "-" page ] | "(" list ")" ) { "*" number | "@" tray }
 //     page = number | "last"
 import scan { Scanner }
+import ./grammar
 import ./selection { PageNumber, Selection, Times, is_within }
 import ./trays { Tray, Trays, name_characters }
 
+const spaces = ascii_set(" \t\n\r\u{c}")
 const digits = ascii_set("0123456789")
 const letters = ascii_set_where(c => c.is_letter())
 
@@ -21,23 +23,24 @@ pub fn parse(text: Str, page_count: PageNumber, trays: Trays) -> Selection {
   loop {
     invariant all_within(parts, open, page_count, trays)
 
-    if input.eat_token("(") {
+    if eat_symbol(edit input, "(") {
       open.push(OpenGroup { start: input.offset() - 1, outer_parts: replace(edit parts, []) })
       continue
     }
 
     range = parse_range(edit input, page_count)
     parts.push(parse_suffixes(edit input, range, trays))
-    while input.eat_token(")") {
+    while eat_symbol(edit input, ")") {
       group = open.pop() else fail error_in(input, ")", "this ) closes no group")
       inner_parts = replace(edit parts, group.outer_parts)
       parts.push(parse_suffixes(edit input, :sequence(inner_parts), trays))
     }
 
-    if not input.eat_token(",") { break }
+    if not eat_symbol(edit input, ",") { break }
   }
 
-  if input.skip_to_token() is not none {
+  input.skip_while(spaces)
+  if not input.is_at_end() {
     ending = if open.is_empty() { "the end" } else { ")" }
     fail input.error("expected a comma, *TIMES, @TRAY or {ending}")
   }
@@ -61,7 +64,7 @@ spec fn all_within(
 fn parse_range(edit input: Scanner, page_count: PageNumber) -> Selection {
   first =
     parse_page(edit input, page_count) else fail input.error("expected a page number, last or (")
-  if not input.eat_token("-") { return :range(first, first) }
+  if not eat_symbol(edit input, "-") { return :range(first, first) }
 
   last = parse_page(edit input, page_count) else fail input.error("expected a page number or last")
   :range(first, last)
@@ -69,9 +72,17 @@ fn parse_range(edit input: Scanner, page_count: PageNumber) -> Selection {
 
 // Returns none if no page comes next.
 fn parse_page(edit input: Scanner, page_count: PageNumber) -> PageNumber? {
-  if input.eat_keyword("last", letters) { return page_count }
+  claim (succeeds and result is not none)
+    == (grammar.page((old input).rest, page_count) is not none)
+  claim if succeeds and result is some(page) {
+    grammar.page((old input).rest, page_count) is some((number, rest))
+      and page == number
+      and input.rest == rest
+  }
 
-  word = input.eat_word(digits)
+  if eat_last(edit input) { return page_count }
+
+  word = eat_word(edit input, digits)
   if word.is_empty() { return none }
   if word.to_int() is some(number) and 1 <= number <= page_count { return number }
 
@@ -89,9 +100,9 @@ fn parse_suffixes(edit input: Scanner, take base: Selection, trays: Trays) -> Fr
 
   var part = Frozen.of(base), has_tray = false
   loop {
-    if input.eat_token("*") {
+    if eat_symbol(edit input, "*") {
       part = Frozen.of(:repeat(part, parse_times(edit input)))
-    } else if input.eat_token("@") {
+    } else if eat_symbol(edit input, "@") {
       if has_tray { fail error_in(input, "@", "this part already has a tray") }
       part = Frozen.of(:from_tray(part, parse_tray(edit input, trays)))
       has_tray = true
@@ -102,7 +113,12 @@ fn parse_suffixes(edit input: Scanner, take base: Selection, trays: Trays) -> Fr
 }
 
 fn parse_times(edit input: Scanner) -> Times {
-  word = input.eat_word(digits)
+  claim match grammar.times((old input).rest) {
+    some((times, rest)) => succeeds and result == times and input.rest == rest
+    none => fails
+  }
+
+  word = eat_word(edit input, digits)
   if word.is_empty() { fail input.error("expected a number of times after the *") }
 
   number = word.to_int() else fail error_in(input, word, "this number is too large")
@@ -110,13 +126,53 @@ fn parse_times(edit input: Scanner) -> Times {
 }
 
 fn parse_tray(edit input: Scanner, trays: Trays) -> Frozen<Tray> {
-  name = input.eat_word(name_characters)
+  claim match grammar.tray((old input).rest, trays) {
+    some((tray, rest)) => succeeds and result == tray and input.rest == rest
+    none => fails
+  }
+
+  name = eat_word(edit input, name_characters)
   if name.is_empty() { fail input.error("expected a tray's name after the @") }
 
   trays.find(name) else {
     known = trays.names().join(", ")
     fail error_in(input, name, "there's no tray named {name}: the file lists {known}")
   }
+}
+
+// Scanner's own eat_token, eat_word and eat_keyword would do for these three. But they skip
+// comments too, and a claim has no way to say that a Scanner was made without any.
+fn eat_symbol(edit input: Scanner, symbol: Str) -> Bool {
+  claim match grammar.after(symbol, (old input).rest) {
+    some(rest) => result and input.rest == rest
+    none => not result and input.rest == grammar.skip_spaces((old input).rest)
+  }
+
+  input.skip_while(spaces)
+  input.eat(symbol)
+}
+
+fn eat_word(edit input: Scanner, set: AsciiSet) -> Str {
+  from input
+  claim result == grammar.word(set, (old input).rest).0
+  claim input.rest == grammar.word(set, (old input).rest).1
+
+  input.skip_while(spaces)
+  spec start = input.rest
+  prove start == grammar.skip_spaces((old input).rest)
+  word = input.eat_while(set)
+  prove start == word + input.rest
+  prove every c in word.bytes { set.has(c) }
+  prove input.rest.size == 0 or not set.has(input.rest[0])
+  prove word.size == start.bytes.skip(0, set)
+  word
+}
+
+fn eat_last(edit input: Scanner) -> Bool {
+  var ahead = input
+  if eat_word(edit ahead, letters) != "last" { return false }
+  input = ahead
+  true
 }
 
 // Points at `token`, which has just been consumed.
