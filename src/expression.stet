@@ -3,9 +3,11 @@
 //     list = part { "," part }
 //     part = ( page [ "-" page ] | "(" list ")" ) { "*" number | "@" tray }
 //     page = number | "last"
+part proofs/expression
+
 import scan { Scanner }
-import ./grammar
-import ./selection { PageNumber, Selection, Times, is_within }
+import ./grammar { Reading, Wanted }
+import ./selection { Page, PageNumber, Selection, Times, copies, counted, is_within, requested }
 import ./trays { Tray, Trays, name_characters }
 
 const spaces = ascii_set(" \t\n\r\u{c}")
@@ -17,12 +19,20 @@ data OpenGroup { start: Size, outer_parts: List<Frozen<Selection>> }
 
 // Open groups are kept in a list and not on the call stack, so they can nest to any depth.
 pub fn parse(text: Str, page_count: PageNumber, trays: Trays) -> Selection {
+  claim match grammar.meaning(text, page_count, trays) {
+    some(pages) => succeeds and requested(result, trays.default) == pages
+    none => fails
+  }
+
   claim if succeeds { is_within(result, page_count, trays) }
 
   var input = scan.new(text), open = List<OpenGroup>(), parts = List<Frozen<Selection>>()
   loop {
     invariant all_within(parts, open, page_count, trays)
+    invariant before_part(open, all_wanted(parts), input.rest, page_count, trays)
+      == grammar.meaning(text, page_count, trays)
 
+    proof reads_one_part(open, all_wanted(parts), input.rest, page_count, trays)
     if eat_symbol(edit input, "(") {
       open.push(OpenGroup { start: input.offset() - 1, outer_parts: replace(edit parts, []) })
       continue
@@ -31,6 +41,11 @@ pub fn parse(text: Str, page_count: PageNumber, trays: Trays) -> Selection {
     range = parse_range(edit input, page_count)
     parts.push(parse_suffixes(edit input, range, trays))
     while eat_symbol(edit input, ")") {
+      invariant after_part(open, all_wanted(parts), input.rest, page_count, trays)
+        == grammar.meaning(text, page_count, trays)
+
+      prove after_close(open, all_wanted(parts), input.rest, page_count, trays)
+        == grammar.meaning(text, page_count, trays)
       group = open.pop() else fail error_in(input, ")", "this ) closes no group")
       inner_parts = replace(edit parts, group.outer_parts)
       parts.push(parse_suffixes(edit input, :sequence(inner_parts), trays))
@@ -47,6 +62,7 @@ pub fn parse(text: Str, page_count: PageNumber, trays: Trays) -> Selection {
 
   if open.last() is some(group) { fail input.error_at(group.start, "this ( is never closed") }
 
+  proof wanted_is_requested(:sequence(parts), trays.default)
   :sequence(parts)
 }
 
@@ -62,6 +78,11 @@ spec fn all_within(
 }
 
 fn parse_range(edit input: Scanner, page_count: PageNumber) -> Selection {
+  claim match grammar.range((old input).rest, page_count) {
+    some(plain) => succeeds and wanted(result) == plain.pages and input.rest == plain.rest
+    none => fails
+  }
+
   first =
     parse_page(edit input, page_count) else fail input.error("expected a page number, last or (")
   if not eat_symbol(edit input, "-") { return :range(first, first) }
@@ -98,8 +119,16 @@ fn parse_suffixes(edit input: Scanner, take base: Selection, trays: Trays) -> Fr
     }
   }
 
+  claim match grammar.suffixes(wanted(old base), (old input).rest, trays, has_tray: false) {
+    some(whole) => succeeds and wanted(result.value) == whole.pages and input.rest == whole.rest
+    none => fails
+  }
+
   var part = Frozen.of(base), has_tray = false
   loop {
+    invariant grammar.suffixes(wanted(part.value), input.rest, trays, has_tray)
+      == grammar.suffixes(wanted(old base), (old input).rest, trays, has_tray: false)
+
     if eat_symbol(edit input, "*") {
       part = Frozen.of(:repeat(part, parse_times(edit input)))
     } else if eat_symbol(edit input, "@") {

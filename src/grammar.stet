@@ -6,12 +6,99 @@
 //     page = number | "last"
 //
 // Each function reads from the start of a text, and returns none if there's a mistake there.
+import ./selection { Page, PageNumber }
 import ./trays { Tray, Trays }
 
 const spaces = ascii_set(" \t\n\r\u{c}")
 const digits = ascii_set("0123456789")
 const letters = ascii_set_where(c => c is 'a'..='z' | 'A'..='Z')
 const name_characters = ascii_set_where(c => c is 'a'..='z' | 'A'..='Z' | '0'..='9' | '_' | '-')
+
+// A page that the text asks for. Its tray is none until some part around it chooses one.
+pub data Wanted { number: Int, tray: Frozen<Tray>? }
+
+// The pages that have been read, and the text that follows them.
+pub spec data Reading { pages: [Wanted], rest: [u8] }
+
+// The pages that a whole expression asks for, or none if it has a mistake.
+pub spec fn meaning(text: [u8], page_count: PageNumber, trays: Trays) -> [Page]? {
+  whole = try list(text, page_count, trays)
+  if skip_spaces(whole.rest).is_empty() { with_default(trays.default, whole.pages) } else { none }
+}
+
+pub spec fn with_default(default: Frozen<Tray>, pages: [Wanted]) -> [Page] {
+  pages.map(page => Page { number: page.number, tray: page.tray else default })
+}
+
+pub spec fn list(text: [u8], page_count: PageNumber, trays: Trays) -> Reading? {
+  decreases (text.size, 1)
+  claim if result is some(all) { all.rest.size <= text.size }
+
+  first = try list_part(text, page_count, trays)
+  rest = after(",", first.rest) else return first
+  others = try list(rest, page_count, trays)
+  Reading { pages: first.pages + others.pages, rest: others.rest }
+}
+
+pub spec fn list_part(text: [u8], page_count: PageNumber, trays: Trays) -> Reading? {
+  decreases (text.size, 0)
+  claim if result is some(one) { one.rest.size <= text.size }
+
+  if after("(", text) is some(inside) {
+    group = try list(inside, page_count, trays)
+    suffixes(group.pages, try after(")", group.rest), trays, has_tray: false)
+  } else {
+    plain = try range(text, page_count)
+    suffixes(plain.pages, plain.rest, trays, has_tray: false)
+  }
+}
+
+pub spec fn range(text: [u8], page_count: PageNumber) -> Reading? {
+  opaque
+
+  claim if result is some(plain) { plain.rest.size <= text.size }
+
+  (first, after_first) = try page(text, page_count)
+  after_dash = after("-", after_first)
+    else return Reading { pages: span(first, first), rest: skip_spaces(after_first) }
+
+  (last, rest) = try page(after_dash, page_count)
+  Reading { pages: span(first, last), rest }
+}
+
+pub spec fn span(first: PageNumber, last: PageNumber) -> [Wanted] {
+  decreases (last - first).abs()
+
+  start = [Wanted { number: first, tray: none }]
+  if first == last { return start }
+  start + span(if first < last { first + 1 } else { first - 1 }, last)
+}
+
+// Applies the repeats and the tray at the start of `text` to the pages before them.
+pub spec fn suffixes(pages: [Wanted], text: [u8], trays: Trays, has_tray: Bool) -> Reading? {
+  decreases text.size
+  claim if result is some(one) { one.rest.size <= text.size }
+
+  if after("*", text) is some(after_star) {
+    (count, rest) = try times(after_star)
+    suffixes(repeated(pages, count), rest, trays, has_tray)
+  } else if after("@", text) is some(after_at) {
+    if has_tray { return none }
+    (chosen, rest) = try tray(after_at, trays)
+    suffixes(choosing(chosen, pages), rest, trays, has_tray: true)
+  } else {
+    Reading { pages, rest: skip_spaces(text) }
+  }
+}
+
+pub spec fn repeated(pages: [Wanted], count: Int) -> [Wanted] {
+  if count <= 0 { [] } else { pages + repeated(pages, count - 1) }
+}
+
+// A page that already has a tray keeps it, so the innermost one wins.
+pub spec fn choosing(chosen: Frozen<Tray>, pages: [Wanted]) -> [Wanted] {
+  pages.map(page => Wanted { number: page.number, tray: page.tray else chosen })
+}
 
 pub spec fn skip_spaces(text: [u8]) -> [u8] { text[text.skip(0, spaces)..] }
 
@@ -37,13 +124,13 @@ pub spec fn word(set: AsciiSet, text: [u8]) -> ([u8], [u8]) {
 }
 
 // A number from 1 to `most`, and what follows it.
-pub spec fn number(text: [u8], most: Int) -> (Int, [u8])? {
+pub spec fn number(text: [u8], most: PageNumber) -> (PageNumber, [u8])? {
   (spelled, rest) = word(digits, text)
   value = try parsed_int(spelled)
   if 1 <= value <= most { (value, rest) } else { none }
 }
 
-pub spec fn page(text: [u8], page_count: Int) -> (Int, [u8])? {
+pub spec fn page(text: [u8], page_count: PageNumber) -> (PageNumber, [u8])? {
   opaque
 
   claim if result is some((_, rest)) { rest.size <= text.size }
@@ -70,4 +157,30 @@ pub spec fn tray(text: [u8], trays: Trays) -> (Frozen<Tray>, [u8])? {
   found = try trays.listed()
     .first_where(tray => tray.name.lower_ascii() == name.map(c => c.lower_ascii()))
   (found, rest)
+}
+
+pub proof fn spaces_are_skipped_once(text: [u8]) {
+  about skip_spaces(text)
+  claim skip_spaces(skip_spaces(text)) == skip_spaces(text)
+}
+
+pub proof fn spaces_may_precede_a_symbol(symbol: [u8], text: [u8]) {
+  about after(symbol, skip_spaces(text))
+  claim after(symbol, skip_spaces(text)) == after(symbol, text)
+}
+
+pub proof fn spaces_may_precede_a_range(text: [u8], page_count: PageNumber) {
+  about range(skip_spaces(text), page_count)
+  claim range(skip_spaces(text), page_count) == range(text, page_count)
+
+  prove word(letters, skip_spaces(text)) == word(letters, text)
+  prove word(digits, skip_spaces(text)) == word(digits, text)
+  prove page(skip_spaces(text), page_count) == page(text, page_count)
+}
+
+pub proof fn a_closing_parenthesis_is_nothing_else(text: [u8]) {
+  about after(")", text)
+  claim if after(")", text) is not none {
+    after(",", text) is none and not skip_spaces(text).is_empty()
+  }
 }

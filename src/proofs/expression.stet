@@ -1,0 +1,144 @@
+// Why the parser agrees with the grammar.
+part of expression
+
+// A selection's pages in the grammar's terms.
+spec fn wanted(selection: Selection) -> [Wanted] {
+  match selection {
+    :range(first, last) => grammar.span(first, last)
+    :sequence(parts) => parts.flat_map(part => wanted(part.value))
+    :repeat(part, times) => grammar.repeated(wanted(part.value), times)
+    :from_tray(part, chosen) => grammar.choosing(chosen, wanted(part.value))
+  }
+}
+
+spec fn all_wanted(parts: [Frozen<Selection>]) -> [Wanted] {
+  parts.flat_map(part => wanted(part.value))
+}
+
+proof fn wanted_is_requested(selection: Selection, tray: Frozen<Tray>) {
+  claim grammar.with_default(tray, wanted(selection)) == requested(selection, tray)
+
+  match selection {
+    :range(first, last) => span_is_counted(first, last, tray)
+    :sequence(parts) => {
+      prove every part in parts {
+        grammar.with_default(tray, wanted(part.value)) == requested(part.value, tray)
+      } by {
+        wanted_is_requested(part.value, tray)
+      }
+
+      parts_are_requested(parts, tray)
+    }
+    :repeat(part, times) => {
+      wanted_is_requested(part.value, tray)
+      repeated_is_copies(wanted(part.value), times, tray)
+    }
+    :from_tray(part, chosen) => wanted_is_requested(part.value, chosen)
+  }
+}
+
+proof fn parts_are_requested(parts: [Frozen<Selection>], tray: Frozen<Tray>) {
+  require every part in parts {
+    grammar.with_default(tray, wanted(part.value)) == requested(part.value, tray)
+  }
+
+  claim grammar.with_default(tray, all_wanted(parts))
+    == parts.flat_map(part => requested(part.value, tray))
+
+  if not parts.is_empty() { parts_are_requested(parts[..parts.size - 1], tray) }
+}
+
+proof fn span_is_counted(first: PageNumber, last: PageNumber, tray: Frozen<Tray>) {
+  claim grammar.with_default(tray, grammar.span(first, last)) == counted(first, last, tray)
+}
+
+proof fn repeated_is_copies(pages: [Wanted], times: Int, tray: Frozen<Tray>) {
+  claim grammar.with_default(tray, grammar.repeated(pages, times))
+    == copies(grammar.with_default(tray, pages), times)
+}
+
+// The grammar is recursive, and the parser is a loop. These give the meaning of the whole
+// expression from partway through it: `done` is the pages of the innermost list so far, and `text`
+// is the rest.
+spec fn before_part(
+  open: [OpenGroup],
+  done: [Wanted],
+  text: [u8],
+  page_count: PageNumber,
+  trays: Trays,
+) -> [Page]? {
+  decreases (open.size, 2)
+
+  others = try grammar.list(text, page_count, trays)
+  after_list(open, done + others.pages, others.rest, page_count, trays)
+}
+
+spec fn after_part(
+  open: [OpenGroup],
+  done: [Wanted],
+  text: [u8],
+  page_count: PageNumber,
+  trays: Trays,
+) -> [Page]? {
+  decreases (open.size, 3)
+
+  if grammar.after(",", text) is some(rest) {
+    before_part(open, done, rest, page_count, trays)
+  } else {
+    after_list(open, done, text, page_count, trays)
+  }
+}
+
+spec fn after_list(
+  open: [OpenGroup],
+  done: [Wanted],
+  text: [u8],
+  page_count: PageNumber,
+  trays: Trays,
+) -> [Page]? {
+  decreases (open.size, 1)
+
+  if grammar.after(")", text) is some(rest) {
+    return after_close(open, done, rest, page_count, trays)
+  }
+
+  if open.is_empty() and grammar.skip_spaces(text).is_empty() {
+    grammar.with_default(trays.default, done)
+  } else {
+    none
+  }
+}
+
+spec fn after_close(
+  open: [OpenGroup],
+  done: [Wanted],
+  text: [u8],
+  page_count: PageNumber,
+  trays: Trays,
+) -> [Page]? {
+  decreases (open.size, 0)
+
+  group = try open.last()
+  closed = try grammar.suffixes(done, text, trays, has_tray: false)
+  after_part(
+    open[..open.size - 1],
+    all_wanted(group.outer_parts) + closed.pages,
+    closed.rest,
+    page_count,
+    trays,
+  )
+}
+
+proof fn reads_one_part(
+  open: [OpenGroup],
+  done: [Wanted],
+  text: [u8],
+  page_count: PageNumber,
+  trays: Trays,
+) {
+  claim before_part(open, done, text, page_count, trays)
+    == match grammar.list_part(text, page_count, trays) {
+      some(first) => after_part(open, done + first.pages, first.rest, page_count, trays)
+      none => none
+    }
+}
