@@ -3,11 +3,12 @@
 // Checks the tray file and the whole expression, and only then prints the plan.
 import cli
 import io
-import ./duplex { Sheets }
+import ./duplex { Sheet, Sheets }
 import ./expression
+import ./grammar
 import ./report
 import ./selection { PageNumber, Pages }
-import ./trays
+import ./trays { Trays }
 
 // Plans a two-sided print job, sheet by sheet. An expression such as '1@card, 2-10, (20-15,
 // last)*2' lists pages and ranges. (...) groups them, *N repeats a part, and @TRAY chooses its
@@ -33,18 +34,73 @@ fn Failure.report(self, message: Str) -> u8 {
   @exit_code
 }
 
-fn print_plan(take sheets: Sheets, columns: report.Columns) {
-  io.with_stdout(add => {
-    add(columns.heading())
-    var number = 0
-    while sheets.next() is some(sheet) {
-      number += 1
-      add(columns.sheet_row(number, sheet))
+// A claim can't name the calls of `add`, so they all go through this.
+fn write_line(line: Str, add: fn([u8]) fails io.Error) { add(line) }
+
+fn write_plan(take sheets: Sheets, columns: report.Columns, add: fn([u8]) fails io.Error) {
+  // The lines are the heading, and then a row for each sheet in turn, numbered from 1.
+  spec plan = (old sheets).remaining()
+  claim before write_line(line, _) {
+    if write_line.calls.size == 0 {
+      line == columns.heading()
+    } else {
+      plan.get(write_line.calls.size - 1) is some(sheet)
+        and line == columns.sheet_row(write_line.calls.size, sheet)
     }
-  })
+  }
+
+  claim if succeeds { write_line.calls.size == plan.size + 1 }
+
+  write_line(columns.heading(), add)
+  var number = 0
+  while sheets.next() is some(sheet) {
+    invariant 0 <= number <= plan.size and sheets.remaining() == plan[number..]
+    invariant write_line.calls.size == number + 1
+
+    number += 1
+    write_line(columns.sheet_row(number, sheet), add)
+  }
+}
+
+fn print_plan(take sheets: Sheets, columns: report.Columns) {
+  io.with_stdout(add => write_plan(sheets, columns, add))
+}
+
+// Whether `sheets` is the plan that a command line and a tray file's text ask for.
+spec fn is_plan_for(options: Options, tray_text: Str, loaded: Trays, sheets: [Sheet]) -> Bool {
+  pages = grammar.meaning(options.expression, options.page_count, loaded) else return false
+  trays.lists(tray_text.lines(), loaded.listed()) and sheets == duplex.layout(pages)
+}
+
+spec fn can_be_printed(sheets: [Sheet], page_count: Int, loaded: Trays) -> Bool {
+  every page in sheets.flat_map(sheet => duplex.sides(sheet)) {
+    1 <= page.number <= page_count and loaded.listed().has(page.tray)
+  }
 }
 
 fn main() -> u8 {
+  claim before write_plan(sheets, _, _) {
+    any cli.read<Options>(_, _, _, _, _) returned options {
+      any io.read_text(path, _) returned tray_text {
+        any trays.parse(_) returned loaded {
+          path == options.tray_file.path()
+            and is_plan_for(options, tray_text, loaded, sheets.remaining())
+            and can_be_printed(sheets.remaining(), options.page_count, loaded)
+        }
+      }
+    }
+  }
+
+  // A valid job's plan is written once, and exit code 0 means that all of it was.
+  claim after expression.parse(_, _, _) returned _ { print_plan called }
+  claim write_plan.calls.size <= 1
+  claim if result == 0 { print_plan returned _ and write_plan returned _ }
+
+  // A mistake gets no part of a plan. All that cli prints is the help.
+  claim if result is 1 | 2 { print_plan never called }
+  claim never uses Stdout except [print_plan, cli.read, cli.report]
+  claim never uses write_line except [write_plan]
+
   options = cli.read<Options>("sheetplan") catch e { return cli.report(e) }
   tray_text = io.read_text(options.tray_file.path()) catch e {
     return Failure.unreadable.report(e.unquoted())
@@ -58,6 +114,10 @@ fn main() -> u8 {
     return Failure.mistake.report(report.point_at(e, options.expression))
   }
 
+  proof selection.requests_only_real_pages_and_trays(
+    wanted, loaded.default, options.page_count, loaded,
+  )
+  proof duplex.keeps_every_page_in_order(selection.requested(wanted, loaded.default))
   sheets = Sheets(Pages(wanted, loaded.default))
   print_plan(sheets, report.Columns(options.page_count, loaded)) catch e {
     return Failure.lost_output.report("the plan is incomplete: {e.unquoted()}")
