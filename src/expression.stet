@@ -25,6 +25,8 @@ pub fn parse(text: Str, page_count: PageNumber, trays: Trays) -> Selection {
   }
 
   claim if succeeds { is_within(result, page_count, trays) }
+  claim terminates
+  claim never panics
 
   var input = scan.new(text), open = List<OpenGroup>(), parts = List<Frozen<Selection>>()
   loop {
@@ -32,17 +34,21 @@ pub fn parse(text: Str, page_count: PageNumber, trays: Trays) -> Selection {
     invariant before_part(open, all_wanted(parts), input.rest, page_count, trays)
       == grammar.meaning(text, page_count, trays)
 
+    decreases input.rest.size
+
     proof reads_one_part(open, all_wanted(parts), input.rest, page_count, trays)
     if eat_symbol(edit input, "(") {
       open.push(OpenGroup { start: input.offset() - 1, outer_parts: replace(edit parts, []) })
       continue
     }
 
+    spec unread = input.rest.size
     range = parse_range(edit input, page_count)
     parts.push(parse_suffixes(edit input, range, trays))
     while eat_symbol(edit input, ")") {
       invariant after_part(open, all_wanted(parts), input.rest, page_count, trays)
         == grammar.meaning(text, page_count, trays)
+      invariant input.rest.size <= unread
 
       prove after_close(open, all_wanted(parts), input.rest, page_count, trays)
         == grammar.meaning(text, page_count, trays)

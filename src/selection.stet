@@ -80,6 +80,20 @@ spec fn stacked(stack: [Pending]) -> [Page] {
   requested(top.selection.value, top.tray) + stacked(stack[..stack.size - 1])
 }
 
+// Bounds the steps that can come before the next page.
+spec fn Pages.work(self) -> Int { @stack.sum(pending => work_in(pending.selection.value)) }
+
+spec fn work_in(selection: Selection) -> Int {
+  claim result >= 1
+
+  1 + match selection {
+    :range(_, _) => 0
+    :sequence(parts) => parts.sum(part => work_in(part.value))
+    :repeat(part, times) => times * (1 + work_in(part.value))
+    :from_tray(part, _) => work_in(part.value)
+  }
+}
+
 pub Pages is Iterator {
   fn next(edit self) -> Page? {
     claim match result {
@@ -87,8 +101,12 @@ pub Pages is Iterator {
       none => (old self).remaining().is_empty() and @remaining().is_empty()
     }
 
+    claim terminates
+    claim never panics
+
     while @stack.pop() is some(pending) {
       invariant @remaining() == (old self).remaining()
+      decreases @work()
 
       tray = pending.tray
       match pending.selection.value {
@@ -115,12 +133,14 @@ pub Pages is Iterator {
 
 fn Pages.put_next(edit self, selection: Frozen<Selection>, tray: Frozen<Tray>) {
   claim @remaining() == requested(selection.value, tray) + (old self).remaining()
+  claim @work() == (old self).work() + work_in(selection.value)
 
   @stack.push(Pending { selection, tray })
 }
 
 fn Pages.put_all_next(edit self, parts: [Frozen<Selection>], tray: Frozen<Tray>) {
   claim @remaining() == parts.flat_map(part => requested(part.value, tray)) + (old self).remaining()
+  claim @work() == (old self).work() + parts.sum(part => work_in(part.value))
 
   for part in reverse parts { @put_next(part, tray) }
 }

@@ -97,6 +97,8 @@ fn parse_line(line: Str) -> Tray {
 // Reads lines such as "upper = A4 plain". The first tray is the default.
 pub fn parse(text: Str) -> Trays {
   claim if succeeds { lists(text.lines(), result.listed()) }
+  claim terminates
+  claim never panics
 
   var by_name = Map<Text, Frozen<Tray>>()
   lines = text.lines()
