@@ -259,3 +259,40 @@ test "two pages share a sheet just when their papers are the same" with scenario
     }
   )
 }
+
+// `caret` is how far into `text` the mistake is.
+table Slip     | text: Str        | caret: Int | message: Str {
+  past_end     | "3-21"           | 2          | "there's no page 21: the document has pages 1 to 20"
+  no_copies    | "3 * 0"          | 4          | "a part has to be printed at least once"
+  unknown_tray | "3@ tissue"      | 3          | "there's no tray named tissue: the file lists upper, lower, by_pass"
+  second_tray  | "3@upper @lower" | 8          | "this part already has a tray"
+  no_comma     | "3 4"            | 2          | "expected a comma, *TIMES, @TRAY or )"
+  empty_part   | "3, ,4"          | 3          | "expected a page number, last or ("
+}
+
+test "a mistake amid valid parts is pointed at" (earlier: Job, later: Job, is_on_new_line: Bool)
+    with scenarios {
+  with_tool(() => {
+    write_file("trays", "upper = A4\nlower = A4\nby_pass = card\n")
+    (above, start) = if is_on_new_line {
+      ("({earlier.written()},\n", "")
+    } else {
+      ("", "({earlier.written()}, ")
+    }
+
+    for slip in Slip.all {
+      line = "{start}{slip.text}, {later.written()})"
+      indent = " ".repeat(start.size + slip.caret)
+      expect plan("{above}{line}") == refused(1, "{slip.message}\n  {line}\n  {indent}^")
+    }
+  })
+}
+
+test "a mistake after valid trays is given its line" (printer: Printer) with scenarios {
+  valid = printer.written()
+  with_tool(() => {
+    write_file("trays", "{valid}Lower = tissue\nspare = A4\n")
+    expect plan("1")
+      == refused(1, "trays: line {valid.count("\n") + 1}: this tray is already listed")
+  })
+}
