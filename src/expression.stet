@@ -193,14 +193,8 @@ fn eat_word(edit input: Scanner, set: AsciiSet) -> Str {
   claim input.rest == grammar.word(set, (old input).rest).1
 
   input.skip_while(spaces)
-  spec start = input.rest
-  prove start == grammar.skip_spaces((old input).rest)
-  word = input.eat_while(set)
-  prove start == word + input.rest
-  prove every c in word.bytes { set.has(c) }
-  prove input.rest.size == 0 or not set.has(input.rest[0])
-  prove word.size == start.bytes.skip(0, set)
-  word
+  prove input.rest == grammar.skip_spaces((old input).rest)
+  input.eat_while(set)
 }
 
 fn eat_last(edit input: Scanner) -> Bool {

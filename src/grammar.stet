@@ -159,6 +159,8 @@ pub spec fn tray(text: [u8], trays: Trays) -> (Frozen<Tray>, [u8])? {
   (found, rest)
 }
 
+// The parser skips spaces whenever it looks for a symbol, even one that isn't there. These lemmas
+// show that this changes nothing.
 pub proof fn spaces_are_skipped_once(text: [u8]) {
   about skip_spaces(text)
   claim skip_spaces(skip_spaces(text)) == skip_spaces(text)
@@ -172,10 +174,6 @@ pub proof fn spaces_may_precede_a_symbol(symbol: [u8], text: [u8]) {
 pub proof fn spaces_may_precede_a_range(text: [u8], page_count: PageNumber) {
   about range(skip_spaces(text), page_count)
   claim range(skip_spaces(text), page_count) == range(text, page_count)
-
-  prove word(letters, skip_spaces(text)) == word(letters, text)
-  prove word(digits, skip_spaces(text)) == word(digits, text)
-  prove page(skip_spaces(text), page_count) == page(text, page_count)
 }
 
 pub proof fn a_closing_parenthesis_is_nothing_else(text: [u8]) {

@@ -55,7 +55,6 @@ fn write_plan(take sheets: Sheets, columns: report.Columns, add: fn([u8]) fails 
   var number = 0
   while sheets.next() is some(sheet) {
     invariant 0 <= number <= plan.size and sheets.remaining() == plan[number..]
-    invariant write_line.calls.size == number + 1
 
     number += 1
     write_line(columns.sheet_row(number, sheet), add)
