@@ -95,6 +95,14 @@ fn main() -> u8 {
   claim write_plan.calls.size <= 1
   claim if result == 0 { print_plan returned _ and write_plan returned _ }
 
+  // Each other exit code has the cause that README.md gives it.
+  claim match result {
+    0 => true
+    1 => trays.parse failed _ or expression.parse failed _
+    2 => cli.read<Options> failed _ or io.read_text failed _
+    else => result == 3 and print_plan failed _
+  }
+
   // A mistake gets no part of a plan. All that cli prints is the help.
   claim if result is 1 | 2 { print_plan never called }
   claim never uses Stdout except [print_plan, cli.read, cli.report]
