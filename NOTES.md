@@ -6,6 +6,9 @@
   matters if the copies are to be handed out separately.
 - **Which tray feeds a sheet whose two pages name different trays of the same paper?** We take the
   front's, so a tray that's only asked for on a back is never drawn from.
+- **Should an invisible character, such as a pasted zero-width space, make a paper different?** It
+  does, since only case, spacing and the way an accent is typed are ignored. So two papers that look
+  the same can cause a blank, but a page never goes on the wrong paper because of it.
 
 ## Rules that must always hold
 1. Every page comes out in the order that I asked for, exactly as many times as I asked.

@@ -49,14 +49,28 @@ The exit code is 1 for a mistake in the expression or the tray file, 2 for a wro
 file that can't be read, and 3 if the plan couldn't be written in full.
 
 ## What's proved, and what's tested
-Proved, for every expression once it has been parsed:
-- The sheets hold every page in the order requested, exactly as many times as requested, and each
-  page gets the innermost tray around it.
-- Both sides of a sheet are pages that asked for the same paper.
-- A back is blank only if the next page needs different paper, or there's no next page.
-- Every page is one that the document has.
+Proved, from the command's options and the tray file's text to the sheet behind each row of the plan:
+- An expression is accepted just when it follows the grammar in src/grammar.stet, which also says
+  what it means. The sheets hold the pages that it asks for, in that order and exactly that many
+  times. Each page gets the innermost tray around it, or else the default.
+- If the tray file is accepted, the trays are just those on its lines, each with its line's paper,
+  and the first is the default.
+- Both sides of a sheet are pages that asked for the same paper. A back is blank only if the next
+  page needs different paper, or there's no next page. Papers are compared as the plan shows them,
+  by the library's `unicode.name_key`.
+- Every page is one that the document has, and every tray is one that the file lists.
+- The plan is a heading and then one row for each sheet, in order and numbered from 1. If a job ends
+  with 0, no row was left out. A mistake gets no part of a plan, and once the options, the tray file
+  and the expression are accepted, the plan is started.
+- Parsing the tray file, parsing the expression and finding the next page always end, and don't
+  crash, unless memory runs out.
 
-Only tested: that the expression and the tray file are read as described above, which spellings
-count as the same paper, the error messages, that a run ends without a crash, and that the command
-joins these steps up and prints the sheets faithfully. The whole command is compared with a simple
-model on generated jobs, and is run on a job of ten million pages.
+Only tested:
+- Which tray files are accepted and which are refused, and which spellings count as the same paper.
+- The text of a row: that it shows the sheet's front, its back, and the front's tray and paper.
+- The error messages, and the line or column that they point at.
+- Reading the command line, the last step from a row to standard output, and that the rest of the
+  command doesn't crash.
+
+The whole command is compared with a simple model on generated jobs and tray files, and is run on a
+job of ten million pages. The proofs take the claims of Stet's libraries as given.
