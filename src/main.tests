@@ -45,6 +45,16 @@ test "a change of paper leaves a blank, and a change of tray alone doesn't" with
   })
 }
 
+test "a pasted zero-width space doesn't cause a blank" with scenarios {
+  with_tool(() => {
+    write_file("trays", "upper = A4 plain\nlower = A4 plain\u{200b}\n")
+    expect plan("1, 2@lower") == printed("""
+      Sheet  Tray   Front   Back  Paper
+          1  upper      1      2  A4 plain
+      """)
+  })
+}
+
 test "the columns fit long page numbers and short tray names" with scenarios {
   with_tool(() => {
     write_file("one", "1 = A4")

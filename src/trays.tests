@@ -31,6 +31,7 @@ expect parse("\n# note\nupper A4") fails FileError.bad_line(3, :no_equals_sign)
 expect parse("= A4") fails FileError.bad_line(1, :bad_name)
 expect parse("card stock = A4") fails FileError.bad_line(1, :bad_name)
 expect parse("upper = \t") fails FileError.bad_line(1, :no_paper)
+expect parse("upper = \u{200b}") fails FileError.bad_line(1, :no_paper)
 expect parse("upper = A4\u{1b}[2J") fails FileError.bad_line(1, :unprintable_paper)
 expect parse("upper = A4\nUPPER = A4") fails FileError.bad_line(2, :repeated_name)
 
