@@ -25,6 +25,49 @@ test "case, spacing and the way an accent is typed don't make a paper different"
   expect not is_same_paper("A4", "A4 card")
 }
 
+// Unicode's own list of the characters that show as nothing. Those that change the direction of
+// text are left out, since they're refused.
+fn invisible_characters() -> List<Char> {
+  ranges = unicode.property_ranges("Default_Ignorable_Code_Point") else panic("it's a property")
+  var found = List<Char>()
+  for range in ranges.chunks(2) {
+    for code in range[0]..=range[1] {
+      if Char.of(u32(code)) is some(c) and not c.is_unsafe_to_print() { found.push(c) }
+    }
+  }
+
+  found
+}
+
+test "no invisible character makes a paper different, wherever it is" {
+  paper = "a cre\u{300}me".char_list()
+  for c in invisible_characters() {
+    for at in 0..=paper.size {
+      pasted = "{Text.from_chars(paper[..at])}{c}{Text.from_chars(paper[at..])}"
+      expect parse("a = {pasted}").default.paper_key == Tray("b", "a crème").paper_key
+    }
+
+    expect is_same_paper("A4 plain", "{c} A4 {c} plain {c}")
+  }
+}
+
+test "no invisible character counts as a paper" {
+  for c in invisible_characters() {
+    expect parse("a = {c} {c}") fails FileError.bad_line(1, :no_paper)
+  }
+}
+
+test "any character that shows makes a paper different" (c: Char) {
+  if not c.is_space() and not c.is_unsafe_to_print() and not invisible_characters().has(c) {
+    expect not is_same_paper("A4 plain", "A4 plain{c}")
+  }
+}
+
+test "a mark that could reorder a paper's name is refused" {
+  mark = each("\u{61c}", "\u{200e}", "\u{200f}", "\u{202e}", "\u{2067}")
+  expect parse("a = A4 {mark}08") fails FileError.bad_line(1, :unprintable_paper)
+}
+
 expect parse("") fails FileError.no_trays
 expect parse("# upper = A4\n\n") fails FileError.no_trays
 expect parse("\n# note\nupper A4") fails FileError.bad_line(3, :no_equals_sign)
