@@ -6,9 +6,6 @@
   matters if the copies are to be handed out separately.
 - **Which tray feeds a sheet whose two pages name different trays of the same paper?** We take the
   front's, so a tray that's only asked for on a back is never drawn from.
-- **Should an invisible character, such as a pasted zero-width space, make a paper different?** It
-  does, since only case, spacing and the way an accent is typed are ignored. So two papers that look
-  the same can cause a blank, but a page never goes on the wrong paper because of it.
 
 ## Rules that must always hold
 1. Every page comes out in the order that I asked for, exactly as many times as I asked.
@@ -26,6 +23,9 @@
 - An unknown tray is refused even if inner trays would override it on every page.
 - The tray file is UTF-8. It's refused if it lists no tray, lists one twice, or has one with no paper
   or with a control character in its paper. A tab is only spacing. Leave an empty tray out.
+- The way that an accent is typed doesn't make a paper different. Invisible characters stay in the
+  name that the plan shows, but alone they aren't a paper. One that changes the direction of text
+  counts as a control character.
 - The tray file's lines end with LF or CR LF. Any other line break in the middle of a line, such as a
   CR alone, is refused even in a comment, since it could hide a tray.
 - Only the first mistake is reported.

@@ -35,9 +35,9 @@ Put the expression in quotes, since `*` and parentheses mean something to the sh
 
 ## The tray file
 Each line is `NAME = PAPER`, and **the first tray is the default**. A name is made of A to Z, digits,
-`_` and `-`, in either case. Two trays hold the same paper if its name is the same, apart from case
-and extra spaces. A line that starts with `#` is a comment. Anywhere else, `#` is part of the paper's
-name, as in `20# bond`.
+`_` and `-`, in either case. Two trays hold the same paper if its name is the same, apart from case,
+extra spaces and invisible characters, such as a pasted zero-width space. A line that starts with
+`#` is a comment. Anywhere else, `#` is part of the paper's name, as in `20# bond`.
 
 ## Mistakes
     $ tmp/sheetplan '1-10, 21' --pages 20 --trays trays.txt
@@ -57,7 +57,7 @@ Proved, from the command's options and the tray file's text to the sheet behind 
   and the first is the default.
 - Both sides of a sheet are pages that asked for the same paper. A back is blank only if the next
   page needs different paper, or there's no next page. Papers are compared as the plan shows them,
-  by the library's `unicode.name_key`.
+  less any invisible characters and extra spaces, by the library's `unicode.name_key`.
 - Every page is one that the document has, and every tray is one that the file lists.
 - The plan is a heading and then one row for each sheet, in order and numbered from 1. If a job ends
   with 0, no row was left out. A mistake gets no part of a plan, and once the options, the tray file

@@ -1,6 +1,7 @@
 // Lays pages out on the two sides of sheets.
 import unicode
 import ./selection { Page, Pages }
+import ./trays { as_seen }
 
 // A sheet is drawn from its front page's tray. A back that's none stays blank.
 pub data Sheet { front: Page, back: Page? }
@@ -50,7 +51,7 @@ pub spec fn layout(pages: [Page]) -> [Sheet] {
 
 // This goes by the papers that the file names, and not by the keys that the code compares.
 pub spec fn same_paper(a: Page, b: Page) -> Bool {
-  unicode.name_key(a.tray.paper) == unicode.name_key(b.tray.paper)
+  unicode.name_key(as_seen(a.tray.paper)) == unicode.name_key(as_seen(b.tray.paper))
 }
 
 pub spec fn sides(sheet: Sheet) -> [Page] {

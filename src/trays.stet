@@ -10,13 +10,23 @@ pub type Tray {
   pub readonly paper_key: Text,  // equal for two trays if they hold the same paper
 }
   // The key comes from the paper that the plan shows, and from nothing else.
-  claim @paper_key == unicode.name_key(@paper)
+  claim @paper_key == unicode.name_key(as_seen(@paper))
+
+// A paper's name without the characters that show as nothing, such as a pasted zero-width space.
+// The words are spaced afresh, since one of those may have stood between two spaces.
+pub fn as_seen(paper: Str) -> Text {
+  spec shown = paper.char_list().filter(c => not unicode.is_default_ignorable(c))
+  claim result == unicode.words(Text.from_chars(shown)).join(" ")
+
+  visible = Text.from_chars(paper.char_list().filter(c => not unicode.is_default_ignorable(c)))
+  unicode.words(visible).join(" ")
+}
 
 pub fn Tray.new(name: Str, paper: Str) -> Tray {
   claim result.name == name and result.paper == unicode.words(paper).join(" ")
 
   spaced = unicode.words(paper).join(" ")
-  Tray { name, paper: spaced, paper_key: unicode.name_key(spaced) }
+  Tray { name, paper: spaced, paper_key: unicode.name_key(as_seen(spaced)) }
 }
 
 // The keys are the names in lower case, in the order of the file.
@@ -88,7 +98,7 @@ fn parse_line(line: Str) -> Tray {
   }
 
   tray = Tray(name, paper)
-  if tray.paper.is_empty() { fail LineProblem.no_paper }
+  if tray.paper_key.is_empty() { fail LineProblem.no_paper }
   if tray.paper.chars.any(c => c.is_unsafe_to_print()) { fail LineProblem.unprintable_paper }
 
   tray
