@@ -87,6 +87,13 @@ test "a mistake prints no part of the plan" with scenarios {
   })
 }
 
+test "a tray file in another encoding is a mistake on a line" with scenarios {
+  with_tool(() => {
+    write_file("trays", concat(["upper = A4\nlower = cr", [0xe8], "me\n"]))  // Latin-1
+    expect plan("1") == refused(1, "trays: line 2: this line isn't UTF-8 text")
+  })
+}
+
 test "the caret is under the mistake, whatever is around it" with scenarios {
   no_page = "expected a page number, last or ("
   with_tool(() => {
