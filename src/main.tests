@@ -313,3 +313,21 @@ test "a mistake after valid trays is given its line" (printer: Printer) with sce
       == refused(1, "trays: line {valid.count("\n") + 1}: this tray is already listed")
   })
 }
+
+test "any bytes on one line get a plan, or that line's number" (printer: Printer, typed: List<u8>)
+    with scenarios {
+  valid = printer.written()
+  damage = typed.filter(byte => byte != '\n')
+  with_tool(
+    () => for start in ["", "# ", "spare = A4"] {
+      write_file("trays", concat([valid, start, damage, "\n# The end\n"]))
+      outcome = plan("1")
+      if outcome.exit_code == 0 {
+        expect outcome.stdout.lines().size == 2 and outcome.stderr.is_empty()
+      } else {
+        expect outcome.exit_code == 1 and outcome.stdout.is_empty()
+        expect outcome.stderr.starts_with("sheetplan: trays: line {valid.count("\n") + 1}: ")
+      }
+    }
+  )
+}
