@@ -28,7 +28,8 @@
   counts as a control character.
 - The tray file's lines end with LF or CR LF. Any other line break in the middle of a line, such as a
   CR alone, is refused even in a comment, since it could hide a tray.
-- Only the first mistake is reported.
+- Only one mistake is reported: the tray file's first line that isn't UTF-8, or else its first other
+  mistake, or else the expression's first.
 - A page count or a repeat has to fit in a signed 64-bit number. A job's length and nesting have no
   limit, and the plan is printed as it's made. Past sheet 99,999, the rows shift to the right.
 - If the plan's reader goes away, as with `| head`, the command ends quietly with 141.

@@ -49,7 +49,7 @@ The exit code is 1 for a mistake in the expression or the tray file, 2 for a wro
 file that can't be read, and 3 if the plan couldn't be written in full.
 
 ## What's proved, and what's tested
-Proved, from the command's options and the tray file's text to the sheet behind each row of the plan:
+Proved, from the command's options and the tray file's bytes to the sheet behind each row of the plan:
 - An expression is accepted just when it follows the grammar in src/grammar.stet, which also says
   what it means. The sheets hold the pages that it asks for, in that order and exactly that many
   times. Each page gets the innermost tray around it, or else the default.

@@ -65,8 +65,9 @@ fn print_plan(take sheets: Sheets, columns: report.Columns) {
   io.with_stdout(add => write_plan(sheets, columns, add))
 }
 
-// Whether `sheets` is the plan that a command line and a tray file's text ask for.
-spec fn is_plan_for(options: Options, tray_text: Str, loaded: Trays, sheets: [Sheet]) -> Bool {
+// Whether `sheets` is the plan that a command line and a tray file's bytes ask for.
+spec fn is_plan_for(options: Options, tray_bytes: [u8], loaded: Trays, sheets: [Sheet]) -> Bool {
+  tray_text = tray_bytes.utf8() else return false
   pages = grammar.meaning(options.expression, options.page_count, loaded) else return false
   trays.lists(tray_text.lines(), loaded.listed()) and sheets == duplex.layout(pages)
 }
@@ -80,10 +81,10 @@ spec fn can_be_printed(sheets: [Sheet], page_count: Int, loaded: Trays) -> Bool 
 fn main() -> u8 {
   claim before write_plan(sheets, _, _) {
     any cli.read<Options>(_, _, _, _, _) returned options {
-      any io.read_text(path, _) returned tray_text {
+      any io.read(path, _) returned tray_bytes {
         any trays.parse(_) returned loaded {
           path == options.tray_file.path()
-            and is_plan_for(options, tray_text, loaded, sheets.remaining())
+            and is_plan_for(options, tray_bytes, loaded, sheets.remaining())
             and can_be_printed(sheets.remaining(), options.page_count, loaded)
         }
       }
@@ -99,7 +100,7 @@ fn main() -> u8 {
   claim match result {
     0 => true
     1 => trays.parse failed _ or expression.parse failed _
-    2 => cli.read<Options> failed _ or io.read_text failed _
+    2 => cli.read<Options> failed _ or io.read failed _
     else => result == 3 and print_plan failed _
   }
 
@@ -109,11 +110,11 @@ fn main() -> u8 {
   claim never uses write_line except [write_plan]
 
   options = cli.read<Options>("sheetplan") catch e { return cli.report(e) }
-  tray_text = io.read_text(options.tray_file.path()) catch e {
+  tray_bytes = io.read(options.tray_file.path()) catch e {
     return Failure.unreadable.report(e.unquoted())
   }
 
-  loaded = trays.parse(tray_text) catch e {
+  loaded = trays.parse(tray_bytes) catch e {
     return Failure.mistake.report("{options.tray_file.text()}: {e}")
   }
 

@@ -45,6 +45,7 @@ pub fn Trays.find(self, name: Str) -> Frozen<Tray>? {
 pub fn Trays.names(self) -> List<Text> { @by_name.map((_, tray) => tray.name) }
 
 pub table LineProblem | message: Str {
+  not_utf8            | "this line isn't UTF-8 text"
   stray_line_break    | "a line has to end with LF or CR LF, and not with another line break"
   no_equals_sign      | "expected a tray and its paper, as in: upper = A4 plain"
   bad_name            | "a tray's name is one word of A to Z, digits, _ and -"
@@ -104,14 +105,27 @@ fn parse_line(line: Str) -> Tray {
   tray
 }
 
+fn decode(contents: [u8]) -> Str {
+  from contents
+
+  if contents.find_invalid_utf8() is some(at) {
+    fail FileError.bad_line(contents[..at].count(byte => byte == '\n') + 1, :not_utf8)
+  }
+
+  contents.utf8() else panic("no byte is invalid")
+}
+
 // Reads lines such as "upper = A4 plain". The first tray is the default.
-pub fn parse(text: Str) -> Trays {
-  claim if succeeds { lists(text.lines(), result.listed()) }
+pub fn parse(contents: [u8]) -> Trays {
+  claim if succeeds {
+    contents.utf8() is some(text) and lists(text.lines(), result.listed())
+  }
+
   claim terminates
   claim never panics
 
   var by_name = Map<Text, Frozen<Tray>>()
-  lines = text.lines()
+  lines = decode(contents).lines()
   for index, line in lines {
     invariant lists(lines[..index], by_name.values())
     invariant every key, tray in by_name { key == tray.name.lower_ascii() }
