@@ -105,6 +105,19 @@ test "the caret is under the mistake, whatever is around it" with scenarios {
   })
 }
 
+test "a mistake in one of several lines that look alike is given its line" with scenarios {
+  with_tool(() => {
+    expect plan("(3,\n4),\n(3,\n4") == refused(1, "line 3: this ( is never closed\n  (3,\n  ^")
+  })
+}
+
+test "an invisible character in an expression is shown above the caret" with scenarios {
+  with_tool(() => {
+    expect plan("1,\u{200b}2")
+      == refused(1, "expected a page number, last or (\n  1,\u{fffd}2\n    ^")
+  })
+}
+
 test "a wrong command line or an unreadable file exits with 2" with scenarios {
   with_tool(() => {
     expect run_command("1 -p 1 -t x") == refused(2, "x: no such file or folder")
