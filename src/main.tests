@@ -1,5 +1,6 @@
 // These tests run the real main on a simulated machine.
 import shlex
+import unicode
 import server/scenarios { CommandResult, run_command, start_command, write_file }
 
 const tray_file = "upper = A4 plain\nlower = a4  Plain\ncard = A4 card stock\n"
@@ -314,6 +315,28 @@ test "a mistake amid valid parts is pointed at" (earlier: Job, later: Job, is_on
       line = "{start}{slip.text}, {later.written()})"
       indent = " ".repeat(start.size + slip.caret)
       expect plan("{above}{line}") == refused(1, "{slip.message}\n  {line}\n  {indent}^")
+    }
+  })
+}
+
+type LineCount = Int where 0 <= it <= 12
+
+// The message alone has to lead to the stray character, though the other lines look much the same.
+test "a message leads to its mistake" (job: Job, above: LineCount, below: LineCount, c: Char)
+    with scenarios {
+  line = "({job.written()}),"
+
+  // Spacing and printable ASCII may be valid there, and an argument can't hold a NUL.
+  strays: List<Char> = if c is '\0' | '\t' | '\n' | '\r' | '\u{c}' | ' '..='~' { [] } else { [c] }
+  with_tool(() => {
+    write_file("trays", "upper = A4\nlower = A4\nby_pass = card\n")
+    for stray in strays + ['?', '\u{b}', '\u{ad}', '\u{200b}', '\u{2060}', '\u{fe0f}', '\u{feff}'] {
+      text = "{"{line}\n".repeat(above)}{line}{stray}{"\n{line}".repeat(below)}1"
+      [message, shown, caret] = plan(text).stderr.lines() else panic("a mistake takes three lines")
+      if above + below > 0 { expect message.starts_with("sheetplan: line {above + 1}: ") }
+      expect shown.starts_with("  {line}") and caret == "  {" ".repeat(line.size)}^"
+      expect shown.char_list().get(caret.size - 1) is some(pointed)
+        and not unicode.is_default_ignorable(pointed)
     }
   })
 }
