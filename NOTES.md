@@ -30,6 +30,7 @@
   CR alone, is refused even in a comment, since it could hide a tray.
 - Only one mistake is reported: the tray file's first line that isn't UTF-8, or else its first other
   mistake, or else the expression's first.
+- Above the caret, a control character or an invisible one is shown as U+FFFD.
 - A page count or a repeat has to fit in a signed 64-bit number. A job's length and nesting have no
   limit, and the plan is printed as it's made. Past sheet 99,999, the rows shift to the right.
 - If the plan's reader goes away, as with `| head`, the command ends quietly with 141.

@@ -45,6 +45,8 @@ extra spaces and invisible characters, such as a pasted zero-width space. A line
       1-10, 21
             ^
 
+If the expression runs over several lines, the message starts with the line's number.
+
 The exit code is 1 for a mistake in the expression or the tray file, 2 for a wrong command line or a
 file that can't be read, and 3 if the plan couldn't be written in full.
 

@@ -100,8 +100,8 @@ test "the caret is under the mistake, whatever is around it" with scenarios {
   with_tool(() => {
     expect plan("") == refused(1, "{no_page}\n  \n  ^")
     expect plan("1,") == refused(1, "{no_page}\n  1,\n    ^")
-    expect plan("1,\n") == refused(1, "{no_page}\n  \n  ^")
-    expect plan("1,\r\n\t2,,\r\n3") == refused(1, "{no_page}\n   2,,\n     ^")
+    expect plan("1,\n") == refused(1, "line 2: {no_page}\n  \n  ^")
+    expect plan("1,\r\n\t2,,\r\n3") == refused(1, "line 2: {no_page}\n   2,,\n     ^")
     expect plan("1,é\u{1b}[31m") == refused(1, "{no_page}\n  1,é\u{fffd}[31m\n    ^")
   })
 }
@@ -305,16 +305,16 @@ test "a mistake amid valid parts is pointed at" (earlier: Job, later: Job, is_on
     with scenarios {
   with_tool(() => {
     write_file("trays", "upper = A4\nlower = A4\nby_pass = card\n")
-    (above, start) = if is_on_new_line {
-      ("({earlier.written()},\n", "")
+    (above, start, place) = if is_on_new_line {
+      ("({earlier.written()},\n", "", "line 2: ")
     } else {
-      ("", "({earlier.written()}, ")
+      ("", "({earlier.written()}, ", "")
     }
 
     for slip in Slip.all {
       line = "{start}{slip.text}, {later.written()})"
       indent = " ".repeat(start.size + slip.caret)
-      expect plan("{above}{line}") == refused(1, "{slip.message}\n  {line}\n  {indent}^")
+      expect plan("{above}{line}") == refused(1, "{place}{slip.message}\n  {line}\n  {indent}^")
     }
   })
 }

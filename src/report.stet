@@ -1,6 +1,6 @@
 // The text that the operator sees.
-import printf
 import scan
+import unicode
 import ./duplex { Sheet }
 import ./trays { Trays }
 
@@ -32,6 +32,13 @@ fn Columns.row(self, sheet: Str, tray: Str, front: Str, back: Str, paper: Str) -
 // All that comes before a mistake is ASCII, so each character there takes one column.
 pub fn point_at(mistake: scan.ParseError, expression: Str) -> Text {
   line = expression.split('\n').get(mistake.line - 1) else panic("the mistake is in the expression")
-  shown = printf.replace_control_chars(line.trim_end().replace("\t", " "))
-  "{mistake.message}\n  {shown}\n  {"^".pad_start(mistake.column)}"
+  place = if expression.has('\n') { "line {mistake.line}: " } else { "" }
+  shown = Text.from_chars(line.trim_end().char_list().map(shown_as))
+  "{place}{mistake.message}\n  {shown}\n  {"^".pad_start(mistake.column)}"
+}
+
+// A caret can only point at a character that shows.
+fn shown_as(c: Char) -> Char {
+  if c == '\t' { return ' ' }
+  if c.is_unsafe_to_print() or unicode.is_default_ignorable(c) { '\u{fffd}' } else { c }
 }
