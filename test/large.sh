@@ -18,6 +18,14 @@ repeated() { yes "$1" | head -n "$2" | tr -d '\n'; }
 # Ten million pages, on 501 sheets for each copy.
 expect_last_row '(1-999, last@card)*10000' '5010000 card 1000 blank card'
 
+# No claim covers the last step to standard output, so this compares every row of a plan that fills
+# the output's buffer many times, and goes past sheet 99,999.
+"$PROGRAM" '1-last' --pages 300000 --trays trays > plan
+awk 'BEGIN {
+  print "Sheet  Tray    Front    Back  Paper"
+  for (n = 1; n <= 150000; n++) printf "%5d  upper  %6d  %6d  plain\n", n, 2 * n - 1, 2 * n
+}' | cmp - plan
+
 expect_last_row "$(repeated '1,' 65000)2@lower" '32501 lower 2 blank plain'
 expect_last_row "$(repeated '(' 65000)1-2$(repeated ')' 65000)" '1 upper 1 2 plain'
 expect_last_row "$(repeated '(' 32000)1$(repeated ',2)' 32000)" '16001 upper 2 blank plain'
