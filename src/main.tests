@@ -291,6 +291,26 @@ test "two pages share a sheet just when their papers are the same" with scenario
   )
 }
 
+type NameSize = Int where 1 <= it <= 300
+
+// The model's jobs have five pages and short names, so this tries the rest.
+test "a row shows any page numbers and names in full" (
+  front: PageNumber,
+  back: PageNumber,
+  tray_size: NameSize,
+  paper_size: NameSize,
+) with scenarios {
+  tray = "Tray_-09az".repeat(30)[..tray_size]
+  paper = Text.from_chars("20#é=紙/A4.".repeat(30).char_list()[..paper_size])
+  with_tool(() => {
+    write_file("trays", "other = A4\n{tray} = {paper}\n")
+    outcome = run_command("'({front}, {back})@{tray}' -p {max(front, back)} -t trays")
+    expect outcome.exit_code == 0 and outcome.stderr.is_empty()
+    expect outcome.stdout.lines().map(line => line.words().list().join(" "))
+      == ["Sheet Tray Front Back Paper", "1 {tray} {front} {back} {paper}"]
+  })
+}
+
 // `caret` is how far into `text` the mistake is.
 table Slip     | text: Str        | caret: Int | message: Str {
   past_end     | "3-21"           | 2          | "there's no page 21: the document has pages 1 to 20"
