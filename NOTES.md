@@ -6,6 +6,12 @@
   matters if the copies are to be handed out separately.
 - **Which tray feeds a sheet whose two pages name different trays of the same paper?** We take the
   front's, so a tray that's only asked for on a back is never drawn from.
+- **Should a comment be allowed after a paper?** It isn't, since papers have names like `envelope
+  #10`. So `lower = A4 # spare` holds a different paper from `upper = A4`, and causes a blank. We
+  could treat a `#` with a space on each side as the start of a comment, or refuse it.
+- **Should names that only look alike be the same paper?** They aren't: `A4` with a Cyrillic or a
+  full-width A differs from `A4`, and Turkish `IŞIK` from `Işık`. That can cause a blank, but
+  guessing could put a page on the wrong paper.
 
 ## Rules that must always hold
 1. Every page comes out in the order that I asked for, exactly as many times as I asked.
@@ -28,6 +34,7 @@
   counts as a control character.
 - The tray file's lines end with LF or CR LF. Any other line break in the middle of a line, such as a
   CR alone, is refused even in a comment, since it could hide a tray.
+- If `--pages` or `--trays` is given twice, the last one counts.
 - Only one mistake is reported: the tray file's first line that isn't UTF-8, or else its first other
   mistake, or else the expression's first.
 - Above the caret, a control character or an invisible one is shown as U+FFFD.

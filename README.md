@@ -61,9 +61,9 @@ Proved, from the command's options and the tray file's bytes to the sheet behind
   page needs different paper, or there's no next page. Papers are compared as the plan shows them,
   less any invisible characters and extra spaces, by the library's `unicode.name_key`.
 - Every page is one that the document has, and every tray is one that the file lists.
-- The plan is a heading and then one row for each sheet, in order and numbered from 1. If a job ends
-  with 0, no row was left out. A mistake gets no part of a plan, and once the options, the tray file
-  and the expression are accepted, the plan is started.
+- A heading and then one row for each sheet, in order and numbered from 1, are passed on to be
+  written. If a job ends with 0, all of them were. A mistake gets no part of a plan, and once the
+  options, the tray file and the expression are accepted, the plan is started.
 - Parsing the tray file, parsing the expression and finding the next page always end, and don't
   crash, unless memory runs out.
 
@@ -71,8 +71,8 @@ Only tested:
 - Which tray files are accepted and which are refused, and which spellings count as the same paper.
 - The text of a row: that it shows the sheet's front, its back, and the front's tray and paper.
 - The error messages, and the line or column that they point at.
-- Reading the command line, the last step from a row to standard output, and that the rest of the
-  command doesn't crash.
+- That each row that's passed on reaches standard output once, with nothing else among the rows.
+- Reading the command line, and that the rest of the command doesn't crash.
 
 The whole command is compared with a simple model on generated jobs and tray files, and is run on a
 job of ten million pages. The proofs take the claims of Stet's libraries as given.

@@ -34,7 +34,7 @@ fn Failure.report(self, message: Str) -> u8 {
   @exit_code
 }
 
-// A claim can't name the calls of `add`, so they all go through this.
+// A claim can't name the calls of `add`, so they all go through this. Only tests check that.
 fn write_line(line: Str, add: fn([u8]) fails io.Error) { add(line) }
 
 fn write_plan(take sheets: Sheets, columns: report.Columns, add: fn([u8]) fails io.Error) {
