@@ -32,6 +32,7 @@ Put the expression in quotes, since `*` and parentheses mean something to the sh
 | `3*2`, `1-3*2`, `(1, 5)*2` | a page, a whole range or a group, repeated |
 | `1@card`, `(1, last)@card*2` | a part from that tray |
 | `(1, 2@card, 3)@lower` | page 2 from `card` and the others from `lower`: the innermost tray wins |
+| `blank`, `blank@card*2` | nothing, on one side. It's laid out as a page is, but can't be an end of a range |
 
 ## The tray file
 Each line is `NAME = PAPER`, and **the first tray is the default**. A name is made of A to Z, digits,

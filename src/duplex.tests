@@ -18,8 +18,8 @@ fn shown(sources: [Source]) -> List<Text> {
   }
 
   Sheets(Pages(:sequence(parts), Source.upper.tray())).map(sheet => {
-    back = if sheet.back is some(page) { "{page.number}" } else { "-" }
-    "{sheet.front.tray.name} {sheet.front.number}/{back}"
+    back = if sheet.back is some(page) { "{page.number else 0}" } else { "-" }
+    "{sheet.front.tray.name} {sheet.front.number else 0}/{back}"
   })
 }
 

@@ -1,7 +1,7 @@
 // Reads an expression, and checks it against the document and the trays.
 //
 //     list = part { "," part }
-//     part = ( page [ "-" page ] | "(" list ")" ) { "*" number | "@" tray }
+//     part = ( page [ "-" page ] | "blank" | "(" list ")" ) { "*" number | "@" tray }
 //     page = number | "last"
 part proofs/expression
 
@@ -13,6 +13,7 @@ import ./trays { Tray, Trays, name_characters }
 const spaces = ascii_set(" \t\n\r\u{c}")
 const digits = ascii_set("0123456789")
 const letters = ascii_set_where(c => c.is_letter())
+const blank_in_range = "blank can't be an end of a range"
 
 // A group whose ")" is still to come: where its "(" is, and the parts of the list around it.
 data OpenGroup { start: Size, outer_parts: List<Frozen<Selection>> }
@@ -43,8 +44,8 @@ pub fn parse(text: Str, page_count: PageNumber, trays: Trays) -> Selection {
     }
 
     spec unread = input.rest.size
-    range = parse_range(edit input, page_count)
-    parts.push(parse_suffixes(edit input, range, trays))
+    plain = parse_range_or_blank(edit input, page_count)
+    parts.push(parse_suffixes(edit input, plain, trays))
     while eat_symbol(edit input, ")") {
       invariant after_part(open, all_wanted(parts), input.rest, page_count, trays)
         == grammar.meaning(text, page_count, trays)
@@ -83,16 +84,23 @@ spec fn all_within(
   }
 }
 
-fn parse_range(edit input: Scanner, page_count: PageNumber) -> Selection {
-  claim match grammar.range((old input).rest, page_count) {
+fn parse_range_or_blank(edit input: Scanner, page_count: PageNumber) -> Selection {
+  claim match grammar.range_or_blank((old input).rest, page_count) {
     some(plain) => succeeds and wanted(result) == plain.pages and input.rest == plain.rest
     none => fails
   }
 
-  first =
-    parse_page(edit input, page_count) else fail input.error("expected a page number, last or (")
+  if eat_keyword(edit input, "blank") {
+    start = input.offset() - "blank".size
+    if eat_symbol(edit input, "-") { fail input.error_at(start, blank_in_range) }
+    return :blank
+  }
+
+  first = parse_page(edit input, page_count)
+    else fail input.error("expected a page number, last, blank or (")
   if not eat_symbol(edit input, "-") { return :range(first, first) }
 
+  if eat_keyword(edit input, "blank") { fail error_in(input, "blank", blank_in_range) }
   last = parse_page(edit input, page_count) else fail input.error("expected a page number or last")
   :range(first, last)
 }
@@ -107,7 +115,7 @@ fn parse_page(edit input: Scanner, page_count: PageNumber) -> PageNumber? {
       and input.rest == rest
   }
 
-  if eat_last(edit input) { return page_count }
+  if eat_keyword(edit input, "last") { return page_count }
 
   word = eat_word(edit input, digits)
   if word.is_empty() { return none }
@@ -117,7 +125,7 @@ fn parse_page(edit input: Scanner, page_count: PageNumber) -> PageNumber? {
   fail error_in(input, word, "there's no page {word}: the document has {pages}")
 }
 
-// Applies the repeats and the tray that follow a range or a group.
+// Applies the repeats and the tray that follow a range, a blank or a group.
 fn parse_suffixes(edit input: Scanner, take base: Selection, trays: Trays) -> Frozen<Selection> {
   claim if succeeds {
     every page_count: Int {
@@ -197,9 +205,9 @@ fn eat_word(edit input: Scanner, set: AsciiSet) -> Str {
   input.eat_while(set)
 }
 
-fn eat_last(edit input: Scanner) -> Bool {
+fn eat_keyword(edit input: Scanner, keyword: Str) -> Bool {
   var ahead = input
-  if eat_word(edit ahead, letters) != "last" { return false }
+  if eat_word(edit ahead, letters) != keyword { return false }
   input = ahead
   true
 }

@@ -1,11 +1,13 @@
 import ./selection { Pages }
 
-// Shows each page of a 20-page document as its tray and its number, or else the mistake's column
-// and message. The default tray is a.
+// Shows each page of a 20-page document as its tray and its number (_ for a blank), or else the
+// mistake's column and message. The default tray is a.
 fn shown(text: Str, page_count: PageNumber = 20) -> Text {
   loaded = trays.parse("a = plain\nb = plain\nc = card") catch e { panic("{e}") }
   parsed = parse(text, page_count, loaded) catch e { return "{e.column}: {e.message}" }
-  Pages(parsed, loaded.default).map(page => "{page.tray.name}{page.number}").join(" ")
+  Pages(parsed, loaded.default)
+    .map(page => "{page.tray.name}{page.number.map(n => "{n}") else "_"}")
+    .join(" ")
 }
 
 test "pages and ranges come out as written" {
@@ -27,6 +29,19 @@ test "the innermost tray wins, and ends with its part" {
   expect shown("(1, 2@c, (3, 4@a))@B, 5") == "b1 c2 b3 a4 a5"
   expect shown("(1@c)@b") == "c1"
   expect shown("1@c*2, 2*2@c") == "c1 c1 c2 c2"
+}
+
+test "a blank takes a tray and repeats as a page does" {
+  expect shown("blank") == "a_"
+  expect shown("(1, blank * 2, blank@c)@b, blank") == "b1 b_ b_ c_ a_"
+}
+
+test "a blank is one word in lower case, and can't be an end of a range" {
+  expect shown("1, blank - 3") == "4: blank can't be an end of a range"
+  expect shown("1- blank") == "4: blank can't be an end of a range"
+  expect shown("blank-blank") == "1: blank can't be an end of a range"
+  expect shown("Blank") == "1: expected a page number, last, blank or ("
+  expect shown("blanks") == "1: expected a page number, last, blank or ("
 }
 
 test "a page has to be in the document" {
@@ -51,10 +66,10 @@ test "a repeat needs a positive number" {
 }
 
 test "a mistake in the syntax is pointed at" {
-  expect shown("") == "1: expected a page number, last or ("
-  expect shown("1, ") == "4: expected a page number, last or ("
-  expect shown("()") == "2: expected a page number, last or ("
-  expect shown("lastly") == "1: expected a page number, last or ("
+  expect shown("") == "1: expected a page number, last, blank or ("
+  expect shown("1, ") == "4: expected a page number, last, blank or ("
+  expect shown("()") == "2: expected a page number, last, blank or ("
+  expect shown("lastly") == "1: expected a page number, last, blank or ("
   expect shown("1-(2)") == "3: expected a page number or last"
   expect shown("1 2") == "3: expected a comma, *TIMES, @TRAY or the end"
   expect shown("(1-2-3)") == "5: expected a comma, *TIMES, @TRAY or )"

@@ -2,7 +2,7 @@
 // no code with the parser, which is proved to agree with it.
 //
 //     list = part { "," part }
-//     part = ( page [ "-" page ] | "(" list ")" ) { "*" number | "@" tray }
+//     part = ( page [ "-" page ] | "blank" | "(" list ")" ) { "*" number | "@" tray }
 //     page = number | "last"
 //
 // Each function reads from the start of a text, and returns none if there's a mistake there.
@@ -14,8 +14,9 @@ const digits = ascii_set("0123456789")
 const letters = ascii_set_where(c => c is 'a'..='z' | 'A'..='Z')
 const name_characters = ascii_set_where(c => c is 'a'..='z' | 'A'..='Z' | '0'..='9' | '_' | '-')
 
-// A page that the text asks for. Its tray is none until some part around it chooses one.
-pub data Wanted { number: Int, tray: Frozen<Tray>? }
+// A page that the text asks for, or a blank if it has no number. Its tray is none until some part
+// around it chooses one.
+pub data Wanted { number: Int?, tray: Frozen<Tray>? }
 
 // The pages that have been read, and the text that follows them.
 pub spec data Reading { pages: [Wanted], rest: [u8] }
@@ -48,15 +49,21 @@ pub spec fn list_part(text: [u8], page_count: PageNumber, trays: Trays) -> Readi
     group = try list(inside, page_count, trays)
     suffixes(group.pages, try after(")", group.rest), trays, has_tray: false)
   } else {
-    plain = try range(text, page_count)
+    plain = try range_or_blank(text, page_count)
     suffixes(plain.pages, plain.rest, trays, has_tray: false)
   }
 }
 
-pub spec fn range(text: [u8], page_count: PageNumber) -> Reading? {
+pub spec fn range_or_blank(text: [u8], page_count: PageNumber) -> Reading? {
   opaque
 
   claim if result is some(plain) { plain.rest.size <= text.size }
+
+  (spelled, after_word) = word(letters, text)
+  if spelled == "blank" {
+    if after("-", after_word) is not none { return none }
+    return Reading { pages: [Wanted { number: none, tray: none }], rest: skip_spaces(after_word) }
+  }
 
   (first, after_first) = try page(text, page_count)
   after_dash = after("-", after_first)
@@ -172,8 +179,8 @@ pub proof fn spaces_may_precede_a_symbol(symbol: [u8], text: [u8]) {
 }
 
 pub proof fn spaces_may_precede_a_range(text: [u8], page_count: PageNumber) {
-  about range(skip_spaces(text), page_count)
-  claim range(skip_spaces(text), page_count) == range(text, page_count)
+  about range_or_blank(skip_spaces(text), page_count)
+  claim range_or_blank(skip_spaces(text), page_count) == range_or_blank(text, page_count)
 }
 
 pub proof fn a_closing_parenthesis_is_nothing_else(text: [u8]) {

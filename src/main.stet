@@ -12,7 +12,7 @@ import ./trays { Trays }
 
 // Plans a two-sided print job, sheet by sheet. An expression such as '1@card, 2-10, (20-15,
 // last)*2' lists pages and ranges. (...) groups them, *N repeats a part, and @TRAY chooses its
-// tray.
+// tray. The part blank takes up one side and prints nothing.
 data Options {
   expression: Text,        // the pages to print, in order
   page_count: PageNumber,  // how many pages the document has
@@ -74,7 +74,7 @@ spec fn is_plan_for(options: Options, tray_bytes: [u8], loaded: Trays, sheets: [
 
 spec fn can_be_printed(sheets: [Sheet], page_count: Int, loaded: Trays) -> Bool {
   every page in sheets.flat_map(sheet => duplex.sides(sheet)) {
-    1 <= page.number <= page_count and loaded.listed().has(page.tray)
+    selection.can_be_printed(page, page_count, loaded)
   }
 }
 

@@ -46,6 +46,31 @@ test "a change of paper leaves a blank, and a change of tray alone doesn't" with
   })
 }
 
+// Runs a job with the trays of a shop that has slip sheets.
+fn shop_plan(text: Str, page_count: Int) -> CommandResult {
+  write_file("shop", "upper = A4 plain\nlower = A4 plain\ncard = A4 card\npink = A4 pink\n")
+  run_command("'{text}' --pages {page_count} --trays shop")
+}
+
+test "a blank is laid out as a page is, and a sheet comes from a blank front's tray"
+    with scenarios {
+  with_tool(() => {
+    expect shop_plan("1, blank, 2-3, blank@lower, 4, 5@card, blank, 6, blank*3", 7) == printed("""
+      Sheet  Tray   Front   Back  Paper
+          1  upper      1  blank  A4 plain
+          2  upper      2      3  A4 plain
+          3  lower  blank      4  A4 plain
+          4  card       5  blank  A4 card
+          5  upper  blank      6  A4 plain
+          6  upper  blank  blank  A4 plain
+          7  upper  blank  blank  A4 plain
+      """)
+
+    expect shop_plan("1, blank-3", 5)
+      == refused(1, "blank can't be an end of a range\n  1, blank-3\n     ^")
+  })
+}
+
 test "a pasted zero-width space doesn't cause a blank" with scenarios {
   with_tool(() => {
     write_file("trays", "upper = A4 plain\nlower = A4 plain\u{200b}\n")
@@ -96,7 +121,7 @@ test "a tray file in another encoding is a mistake on a line" with scenarios {
 }
 
 test "the caret is under the mistake, whatever is around it" with scenarios {
-  no_page = "expected a page number, last or ("
+  no_page = "expected a page number, last, blank or ("
   with_tool(() => {
     expect plan("") == refused(1, "{no_page}\n  \n  ^")
     expect plan("1,") == refused(1, "{no_page}\n  1,\n    ^")
@@ -115,7 +140,7 @@ test "a mistake in one of several lines that look alike is given its line" with 
 test "an invisible character in an expression is shown above the caret" with scenarios {
   with_tool(() => {
     expect plan("1,\u{200b}2")
-      == refused(1, "expected a page number, last or (\n  1,\u{fffd}2\n    ^")
+      == refused(1, "expected a page number, last, blank or (\n  1,\u{fffd}2\n    ^")
   })
 }
 
@@ -127,7 +152,8 @@ test "a wrong command line or an unreadable file exits with 2" with scenarios {
       expect outcome.exit_code == 2 and outcome.stdout.is_empty()
     }
 
-    expect run_command("--help").stdout.contains("@TRAY")
+    help = run_command("--help").stdout
+    for form in ["@TRAY", "blank"] { expect help.contains(form) }
   })
 }
 
@@ -215,6 +241,7 @@ type Copies = Int where 1 <= it <= 3
 type Job =
   | page(Number)
   | range(Number, Number)
+  | blank
   | both(Job, Job)
   | repeat(Job, Copies)
   | from_tray(Job, Source)
@@ -223,6 +250,7 @@ fn Job.written(self) -> Text {
   match self {
     :page(number) => "{number}"
     :range(from, to) => "{from}-{to}"
+    :blank => "blank"
     :both(first, second) => "{first.written()}, {second.written()}"
     :repeat(part, copies) => "{part.grouped()}*{copies}"
     :from_tray(part, source) => "{part.grouped()}@{source.name}"
@@ -230,16 +258,17 @@ fn Job.written(self) -> Text {
 }
 
 fn Job.grouped(self) -> Text {
-  if self is :page(_) | :range(_, _) { @written() } else { "({@written()})" }
+  if self is :page(_) | :range(_, _) | :blank { @written() } else { "({@written()})" }
 }
 
 // A page's source is none until some part around it chooses one.
-fn Job.pages(self) -> List<(Int, Source?)> {
+fn Job.pages(self) -> List<(Text, Source?)> {
   match self {
-    :page(number) => [(number, none)]
+    :page(number) => [("{number}", none)]
+    :blank => [("blank", none)]
     :range(from, to) => {
-      var pages = List<(Int, Source?)>()
-      for number in min(from, to)..=max(from, to) { pages.push((number, none)) }
+      var pages = List<(Text, Source?)>()
+      for number in min(from, to)..=max(from, to) { pages.push(("{number}", none)) }
       if from <= to { pages } else { pages.reversed() }
     }
     :both(first, second) => first.pages() + second.pages()
@@ -318,7 +347,9 @@ table Slip     | text: Str        | caret: Int | message: Str {
   unknown_tray | "3@ tissue"      | 3          | "there's no tray named tissue: the file lists upper, lower, by_pass"
   second_tray  | "3@upper @lower" | 8          | "this part already has a tray"
   no_comma     | "3 4"            | 2          | "expected a comma, *TIMES, @TRAY or )"
-  empty_part   | "3, ,4"          | 3          | "expected a page number, last or ("
+  blank_from   | "blank -3"       | 0          | "blank can't be an end of a range"
+  blank_to     | "3- blank"       | 3          | "blank can't be an end of a range"
+  empty_part   | "3, ,4"          | 3          | "expected a page number, last, blank or ("
 }
 
 test "a mistake amid valid parts is pointed at" (earlier: Job, later: Job, is_on_new_line: Bool)

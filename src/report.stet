@@ -18,8 +18,12 @@ pub fn Columns.heading(self) -> Text { @row("Sheet", "Tray", "Front", "Back", "P
 
 pub fn Columns.sheet_row(self, number: Int, sheet: Sheet) -> Text {
   tray = sheet.front.tray
-  back = if sheet.back is some(page) { "{page.number}" } else { "blank" }
-  @row("{number}", tray.name, "{sheet.front.number}", back, tray.paper)
+  @row("{number}", tray.name, cell(sheet.front.number), cell(sheet.back?.number), tray.paper)
+}
+
+// A `blank` and a back that's left empty look the same.
+fn cell(page_number: Int?) -> Text {
+  if page_number is some(number) { "{number}" } else { "blank" }
 }
 
 // The paper is last because it's the only cell that may have spaces in it.

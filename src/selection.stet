@@ -6,17 +6,19 @@ pub type Times = Int where it >= 1
 
 pub type Selection =
   | range(first: PageNumber, last: PageNumber)
+  | blank
   | sequence(List<Frozen<Selection>>)
   | repeat(Frozen<Selection>, Times)
   | from_tray(Frozen<Selection>, Frozen<Tray>)
 
-// A page of the document, and the tray that was chosen for it.
-pub data Page { number: Int, tray: Frozen<Tray> }
+// A page of the document, or a `blank` if it has no number, and the tray that was chosen for it.
+pub data Page { number: Int?, tray: Frozen<Tray> }
 
 // The meaning of a selection, where `tray` is for the pages that don't choose their own.
 pub spec fn requested(selection: Selection, tray: Frozen<Tray>) -> [Page] {
   match selection {
     :range(first, last) => counted(first, last, tray)
+    :blank => [Page { number: none, tray }]
     :sequence(parts) => parts.flat_map(part => requested(part.value, tray))
     :repeat(part, times) => copies(requested(part.value, tray), times)
     :from_tray(part, chosen) => requested(part.value, chosen)
@@ -43,6 +45,7 @@ pub spec fn copies(pages: [Page], times: Int) -> [Page] {
 pub spec fn is_within(selection: Selection, page_count: Int, trays: Trays) -> Bool {
   match selection {
     :range(first, last) => first <= page_count and last <= page_count
+    :blank => true
     :sequence(parts) => every part in parts { is_within(part.value, page_count, trays) }
     :repeat(part, _) => is_within(part.value, page_count, trays)
     :from_tray(part, tray) => trays.listed().has(tray) and is_within(part.value, page_count, trays)
@@ -56,9 +59,11 @@ pub proof fn requests_only_real_pages_and_trays(
   trays: Trays,
 ) {
   require is_within(selection, page_count, trays), trays.listed().has(tray)
-  claim every page in requested(selection, tray) {
-    1 <= page.number <= page_count and trays.listed().has(page.tray)
-  }
+  claim every page in requested(selection, tray) { can_be_printed(page, page_count, trays) }
+}
+
+pub spec fn can_be_printed(page: Page, page_count: Int, trays: Trays) -> Bool {
+  trays.listed().has(page.tray) and if page.number is some(number) { 1 <= number <= page_count }
 }
 
 // Yields a selection's pages one at a time, so that a long job takes no more memory than a short
@@ -87,7 +92,7 @@ spec fn work_in(selection: Selection) -> Int {
   claim result >= 1
 
   1 + match selection {
-    :range(_, _) => 0
+    :range(_, _) | :blank => 0
     :sequence(parts) => parts.sum(part => work_in(part.value))
     :repeat(part, times) => times * (1 + work_in(part.value))
     :from_tray(part, _) => work_in(part.value)
@@ -118,6 +123,7 @@ pub Pages is Iterator {
 
           return Page { number: first, tray }
         }
+        :blank => return Page { number: none, tray }
         :sequence(parts) => @put_all_next(parts, tray)
         :repeat(part, times) => {
           if times > 1 { @put_next(Frozen.of(:repeat(part, times - 1)), tray) }

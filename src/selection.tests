@@ -4,9 +4,11 @@ fn range(first: PageNumber, last: PageNumber) -> Frozen<Selection> {
   Frozen.of(:range(first, last))
 }
 
-// Shows each page as its tray and its number. The default tray is a.
+// Shows each page as its tray and its number, or _ for a blank. The default tray is a.
 fn shown(selection: Selection) -> Text {
-  Pages(selection, tray("a")).map(page => "{page.tray.name}{page.number}").join(" ")
+  Pages(selection, tray("a"))
+    .map(page => "{page.tray.name}{page.number.map(n => "{n}") else "_"}")
+    .join(" ")
 }
 
 expect shown(:range(3, 3)) == "a3"
@@ -14,6 +16,7 @@ expect shown(:range(1, 3)) == "a1 a2 a3"
 expect shown(:range(3, 1)) == "a3 a2 a1"
 expect shown(:sequence([range(5, 6), range(2, 1), range(5, 5)])) == "a5 a6 a2 a1 a5"
 expect shown(:repeat(range(1, 2), 3)) == "a1 a2 a1 a2 a1 a2"
+expect shown(:repeat(Frozen.of(:blank), 2)) == "a_ a_"
 
 test "the innermost tray wins, and only for its own part" {
   inner: Selection = :from_tray(range(2, 2), tray("c"))

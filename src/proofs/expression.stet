@@ -5,6 +5,7 @@ part of expression
 spec fn wanted(selection: Selection) -> [Wanted] {
   match selection {
     :range(first, last) => grammar.span(first, last)
+    :blank => [Wanted { number: none, tray: none }]
     :sequence(parts) => parts.flat_map(part => wanted(part.value))
     :repeat(part, times) => grammar.repeated(wanted(part.value), times)
     :from_tray(part, chosen) => grammar.choosing(chosen, wanted(part.value))
@@ -20,6 +21,7 @@ proof fn wanted_is_requested(selection: Selection, tray: Frozen<Tray>) {
 
   match selection {
     :range(first, last) => span_is_counted(first, last, tray)
+    :blank => {}
     :sequence(parts) => {
       prove every part in parts {
         grammar.with_default(tray, wanted(part.value)) == requested(part.value, tray)
