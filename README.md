@@ -33,6 +33,8 @@ Put the expression in quotes, since `*` and parentheses mean something to the sh
 | `1@card`, `(1, last)@card*2` | a part from that tray |
 | `(1, 2@card, 3)@lower` | page 2 from `card` and the others from `lower`: the innermost tray wins |
 | `blank`, `blank@card*2` | nothing, on one side. It's laid out as a page is, but can't be an end of a range |
+| `1-3/simplex`, `blank@pink/simplex` | each page on the front of a sheet of its own |
+| `(1, 2-3/duplex)/simplex` | page 1 alone, and 2 and 3 on one sheet: the innermost choice wins, and the default is duplex |
 
 ## The tray file
 Each line is `NAME = PAPER`, and **the first tray is the default**. A name is made of A to Z, digits,

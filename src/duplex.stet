@@ -25,7 +25,7 @@ pub Sheets is Iterator {
 
     front = try @waiting.take()
     following = @pages.next()
-    if following is some(back) and back.tray.paper_key == front.tray.paper_key {
+    if following is some(back) and can_share(front, back) {
       @waiting = @pages.next()
       return Sheet { front, back }
     }
@@ -35,6 +35,12 @@ pub Sheets is Iterator {
   }
 }
 
+fn can_share(front: Page, back: Page) -> Bool {
+  claim result == belong_together(front, back)
+
+  front.sides is :duplex and back.sides is :duplex and front.tray.paper_key == back.tray.paper_key
+}
+
 pub spec fn Sheets.remaining(self) -> [Sheet] {
   front = @waiting else return []
   layout([front] + @pages.remaining())
@@ -42,11 +48,15 @@ pub spec fn Sheets.remaining(self) -> [Sheet] {
 
 pub spec fn layout(pages: [Page]) -> [Sheet] {
   front = pages.first() else return []
-  if pages.get(1) is some(back) and same_paper(front, back) {
+  if pages.get(1) is some(back) and belong_together(front, back) {
     [Sheet { front, back }] + layout(pages[2..])
   } else {
     [Sheet { front, back: none }] + layout(pages[1..])
   }
+}
+
+spec fn belong_together(front: Page, back: Page) -> Bool {
+  front.sides != :simplex and back.sides != :simplex and same_paper(front, back)
 }
 
 // This goes by the papers that the file names, and not by the keys that the code compares.
@@ -69,10 +79,19 @@ pub proof fn never_prints_on_the_wrong_paper(pages: [Page]) {
   }
 }
 
-// Only a change of paper, or the end of the job, leaves a back blank.
+pub proof fn never_shares_a_simplex_sheet(pages: [Page]) {
+  claim every sheet in layout(pages) {
+    if sides(sheet).any(page => page.sides is :simplex) { sheet.back is none }
+  }
+}
+
+// Only a simplex page, a change of paper or the end of the job leaves a back blank.
 pub proof fn never_wastes_a_back(pages: [Page]) {
   spec sheets = layout(pages)
   claim every at in 1..sheets.size {
-    if sheets[at - 1].back is none { not same_paper(sheets[at - 1].front, sheets[at].front) }
+    (front, next) = (sheets[at - 1].front, sheets[at].front)
+    if sheets[at - 1].back is none {
+      front.sides is :simplex or next.sides is :simplex or not same_paper(front, next)
+    }
   }
 }

@@ -1,13 +1,16 @@
 // Reads an expression, and checks it against the document and the trays.
 //
 //     list = part { "," part }
-//     part = ( page [ "-" page ] | "blank" | "(" list ")" ) { "*" number | "@" tray }
+//     part = ( page [ "-" page ] | "blank" | "(" list ")" ) { "*" number | "@" tray | "/" sides }
 //     page = number | "last"
+//     sides = "simplex" | "duplex"
 part proofs/expression
 
 import scan { Scanner }
 import ./grammar { Reading, Wanted }
-import ./selection { Page, PageNumber, Selection, Times, copies, counted, is_within, requested }
+import ./selection {
+  Choices, Page, PageNumber, Selection, Sides, Times, copies, counted, is_within, requested,
+}
 import ./trays { Tray, Trays, name_characters }
 
 const spaces = ascii_set(" \t\n\r\u{c}")
@@ -21,7 +24,7 @@ data OpenGroup { start: Size, outer_parts: List<Frozen<Selection>> }
 // Open groups are kept in a list and not on the call stack, so they can nest to any depth.
 pub fn parse(text: Str, page_count: PageNumber, trays: Trays) -> Selection {
   claim match grammar.meaning(text, page_count, trays) {
-    some(pages) => succeeds and requested(result, trays.default) == pages
+    some(pages) => succeeds and requested(result, Choices { tray: trays.default }) == pages
     none => fails
   }
 
@@ -64,12 +67,12 @@ pub fn parse(text: Str, page_count: PageNumber, trays: Trays) -> Selection {
   input.skip_while(spaces)
   if not input.is_at_end() {
     ending = if open.is_empty() { "the end" } else { ")" }
-    fail input.error("expected a comma, *TIMES, @TRAY or {ending}")
+    fail input.error("expected a comma, *TIMES, @TRAY, /simplex, /duplex or {ending}")
   }
 
   if open.last() is some(group) { fail input.error_at(group.start, "this ( is never closed") }
 
-  proof wanted_is_requested(:sequence(parts), trays.default)
+  proof wanted_is_requested(:sequence(parts), Choices { tray: trays.default })
   :sequence(parts)
 }
 
@@ -125,7 +128,7 @@ fn parse_page(edit input: Scanner, page_count: PageNumber) -> PageNumber? {
   fail error_in(input, word, "there's no page {word}: the document has {pages}")
 }
 
-// Applies the repeats and the tray that follow a range, a blank or a group.
+// Applies the repeats, the tray and the sides that follow a range, a blank or a group.
 fn parse_suffixes(edit input: Scanner, take base: Selection, trays: Trays) -> Frozen<Selection> {
   claim if succeeds {
     every page_count: Int {
@@ -133,15 +136,27 @@ fn parse_suffixes(edit input: Scanner, take base: Selection, trays: Trays) -> Fr
     }
   }
 
-  claim match grammar.suffixes(wanted(old base), (old input).rest, trays, has_tray: false) {
+  claim match grammar.suffixes(
+    wanted(old base),
+    (old input).rest,
+    trays,
+    has_tray: false,
+    has_sides: false,
+  ) {
     some(whole) => succeeds and wanted(result.value) == whole.pages and input.rest == whole.rest
     none => fails
   }
 
-  var part = Frozen.of(base), has_tray = false
+  var part = Frozen.of(base), has_tray = false, has_sides = false
   loop {
-    invariant grammar.suffixes(wanted(part.value), input.rest, trays, has_tray)
-      == grammar.suffixes(wanted(old base), (old input).rest, trays, has_tray: false)
+    invariant grammar.suffixes(wanted(part.value), input.rest, trays, has_tray, has_sides)
+      == grammar.suffixes(
+        wanted(old base),
+        (old input).rest,
+        trays,
+        has_tray: false,
+        has_sides: false,
+      )
 
     if eat_symbol(edit input, "*") {
       part = Frozen.of(:repeat(part, parse_times(edit input)))
@@ -149,6 +164,13 @@ fn parse_suffixes(edit input: Scanner, take base: Selection, trays: Trays) -> Fr
       if has_tray { fail error_in(input, "@", "this part already has a tray") }
       part = Frozen.of(:from_tray(part, parse_tray(edit input, trays)))
       has_tray = true
+    } else if eat_symbol(edit input, "/") {
+      if has_sides {
+        fail error_in(input, "/", "this part is already simplex or duplex")
+      }
+
+      part = Frozen.of(:with_sides(part, parse_sides(edit input)))
+      has_sides = true
     } else {
       return part
     }
@@ -181,6 +203,16 @@ fn parse_tray(edit input: Scanner, trays: Trays) -> Frozen<Tray> {
     known = trays.names().join(", ")
     fail error_in(input, name, "there's no tray named {name}: the file lists {known}")
   }
+}
+
+fn parse_sides(edit input: Scanner) -> Sides {
+  claim match grammar.sides((old input).rest) {
+    some((sides, rest)) => succeeds and result == sides and input.rest == rest
+    none => fails
+  }
+
+  word = eat_word(edit input, letters)
+  Sides.from_name(word) else fail error_in(input, word, "expected simplex or duplex after the /")
 }
 
 // Scanner's own eat_token, eat_word and eat_keyword would do for these three. But they skip

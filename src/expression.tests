@@ -1,13 +1,17 @@
 import ./selection { Pages }
 
-// Shows each page of a 20-page document as its tray and its number (_ for a blank), or else the
-// mistake's column and message. The default tray is a.
+// Shows a page as its tray and its number (_ for a blank), and a ! if it's simplex.
+fn label(page: Page) -> Text {
+  number = if page.number is some(own) { "{own}" } else { "_" }
+  "{page.tray.name}{number}{if page.sides is :simplex { "!" } else { "" }}"
+}
+
+// Shows the pages from a 20-page document, or else the mistake's column and message. The default
+// tray is a.
 fn shown(text: Str, page_count: PageNumber = 20) -> Text {
   loaded = trays.parse("a = plain\nb = plain\nc = card") catch e { panic("{e}") }
   parsed = parse(text, page_count, loaded) catch e { return "{e.column}: {e.message}" }
-  Pages(parsed, loaded.default)
-    .map(page => "{page.tray.name}{page.number.map(n => "{n}") else "_"}")
-    .join(" ")
+  Pages(parsed, loaded.default).map(label).join(" ")
 }
 
 test "pages and ranges come out as written" {
@@ -44,6 +48,30 @@ test "a blank is one word in lower case, and can't be an end of a range" {
   expect shown("blanks") == "1: expected a page number, last, blank or ("
 }
 
+test "the innermost choice of sides wins, and ends with its part" {
+  expect shown("1-2/simplex, 3, 4/duplex") == "a1! a2! a3 a4"
+  expect shown("(1, (2, blank/simplex)/duplex, 3)/simplex, 4") == "a1! a2 a_! a3! a4"
+}
+
+test "sides, a tray and repeats come in any order" {
+  suffixes = each(
+    "/simplex@c*2",
+    "/simplex*2@c",
+    "@c/simplex*2",
+    "@c*2/simplex",
+    "*2/simplex@c",
+    " *2 @c / simplex",
+  )
+  expect shown("1{suffixes}") == "c1! c1!"
+}
+
+test "a part makes one choice of sides, which is simplex or duplex" {
+  expect shown("1/simplex@a/simplex") == "12: this part is already simplex or duplex"
+  expect shown("1/duplex/x") == "9: this part is already simplex or duplex"
+  expect shown("1/ {each("", "2", "Simplex", "simple", "duplexes", "blank", "/simplex")}")
+    == "4: expected simplex or duplex after the /"
+}
+
 test "a page has to be in the document" {
   expect shown("0") == "1: there's no page 0: the document has pages 1 to 20"
   expect shown("1- 21") == "4: there's no page 21: the document has pages 1 to 20"
@@ -71,8 +99,8 @@ test "a mistake in the syntax is pointed at" {
   expect shown("()") == "2: expected a page number, last, blank or ("
   expect shown("lastly") == "1: expected a page number, last, blank or ("
   expect shown("1-(2)") == "3: expected a page number or last"
-  expect shown("1 2") == "3: expected a comma, *TIMES, @TRAY or the end"
-  expect shown("(1-2-3)") == "5: expected a comma, *TIMES, @TRAY or )"
+  expect shown("1 2") == "3: expected a comma, *TIMES, @TRAY, /simplex, /duplex or the end"
+  expect shown("(1-2-3)") == "5: expected a comma, *TIMES, @TRAY, /simplex, /duplex or )"
   expect shown("1, (2, (3)") == "4: this ( is never closed"
   expect shown("(1))") == "4: this ) closes no group"
 }

@@ -2,11 +2,12 @@
 // no code with the parser, which is proved to agree with it.
 //
 //     list = part { "," part }
-//     part = ( page [ "-" page ] | "blank" | "(" list ")" ) { "*" number | "@" tray }
+//     part = ( page [ "-" page ] | "blank" | "(" list ")" ) { "*" number | "@" tray | "/" sides }
 //     page = number | "last"
+//     sides = "simplex" | "duplex"
 //
 // Each function reads from the start of a text, and returns none if there's a mistake there.
-import ./selection { Page, PageNumber }
+import ./selection { Page, PageNumber, Sides }
 import ./trays { Tray, Trays }
 
 const spaces = ascii_set(" \t\n\r\u{c}")
@@ -14,9 +15,9 @@ const digits = ascii_set("0123456789")
 const letters = ascii_set_where(c => c is 'a'..='z' | 'A'..='Z')
 const name_characters = ascii_set_where(c => c is 'a'..='z' | 'A'..='Z' | '0'..='9' | '_' | '-')
 
-// A page that the text asks for, or a blank if it has no number. Its tray is none until some part
-// around it chooses one.
-pub data Wanted { number: Int?, tray: Frozen<Tray>? }
+// A page that the text asks for, or a blank if it has no number. Its tray and its sides are none
+// until some part around it chooses them.
+pub data Wanted { number: Int?, tray: Frozen<Tray>? = none, sides: Sides? = none }
 
 // The pages that have been read, and the text that follows them.
 pub spec data Reading { pages: [Wanted], rest: [u8] }
@@ -24,11 +25,19 @@ pub spec data Reading { pages: [Wanted], rest: [u8] }
 // The pages that a whole expression asks for, or none if it has a mistake.
 pub spec fn meaning(text: [u8], page_count: PageNumber, trays: Trays) -> [Page]? {
   whole = try list(text, page_count, trays)
-  if skip_spaces(whole.rest).is_empty() { with_default(trays.default, whole.pages) } else { none }
+  if skip_spaces(whole.rest).is_empty() {
+    with_defaults(trays.default, :duplex, whole.pages)
+  } else {
+    none
+  }
 }
 
-pub spec fn with_default(default: Frozen<Tray>, pages: [Wanted]) -> [Page] {
-  pages.map(page => Page { number: page.number, tray: page.tray else default })
+pub spec fn with_defaults(tray: Frozen<Tray>, sides: Sides, pages: [Wanted]) -> [Page] {
+  pages.map(page => Page {
+    number: page.number,
+    tray: page.tray else tray,
+    sides: page.sides else sides,
+  })
 }
 
 pub spec fn list(text: [u8], page_count: PageNumber, trays: Trays) -> Reading? {
@@ -47,10 +56,10 @@ pub spec fn list_part(text: [u8], page_count: PageNumber, trays: Trays) -> Readi
 
   if after("(", text) is some(inside) {
     group = try list(inside, page_count, trays)
-    suffixes(group.pages, try after(")", group.rest), trays, has_tray: false)
+    suffixes(group.pages, try after(")", group.rest), trays, has_tray: false, has_sides: false)
   } else {
     plain = try range_or_blank(text, page_count)
-    suffixes(plain.pages, plain.rest, trays, has_tray: false)
+    suffixes(plain.pages, plain.rest, trays, has_tray: false, has_sides: false)
   }
 }
 
@@ -62,7 +71,7 @@ pub spec fn range_or_blank(text: [u8], page_count: PageNumber) -> Reading? {
   (spelled, after_word) = word(letters, text)
   if spelled == "blank" {
     if after("-", after_word) is not none { return none }
-    return Reading { pages: [Wanted { number: none, tray: none }], rest: skip_spaces(after_word) }
+    return Reading { pages: [Wanted { number: none }], rest: skip_spaces(after_word) }
   }
 
   (first, after_first) = try page(text, page_count)
@@ -76,23 +85,33 @@ pub spec fn range_or_blank(text: [u8], page_count: PageNumber) -> Reading? {
 pub spec fn span(first: PageNumber, last: PageNumber) -> [Wanted] {
   decreases (last - first).abs()
 
-  start = [Wanted { number: first, tray: none }]
+  start = [Wanted { number: first }]
   if first == last { return start }
   start + span(if first < last { first + 1 } else { first - 1 }, last)
 }
 
-// Applies the repeats and the tray at the start of `text` to the pages before them.
-pub spec fn suffixes(pages: [Wanted], text: [u8], trays: Trays, has_tray: Bool) -> Reading? {
+// Applies the repeats, the tray and the sides at the start of `text` to the pages before them.
+pub spec fn suffixes(
+  pages: [Wanted],
+  text: [u8],
+  trays: Trays,
+  has_tray: Bool,
+  has_sides: Bool,
+) -> Reading? {
   decreases text.size
   claim if result is some(one) { one.rest.size <= text.size }
 
   if after("*", text) is some(after_star) {
     (count, rest) = try times(after_star)
-    suffixes(repeated(pages, count), rest, trays, has_tray)
+    suffixes(repeated(pages, count), rest, trays, has_tray, has_sides)
   } else if after("@", text) is some(after_at) {
     if has_tray { return none }
     (chosen, rest) = try tray(after_at, trays)
-    suffixes(choosing(chosen, pages), rest, trays, has_tray: true)
+    suffixes(choosing_tray(chosen, pages), rest, trays, has_tray: true, has_sides)
+  } else if after("/", text) is some(after_slash) {
+    if has_sides { return none }
+    (chosen, rest) = try sides(after_slash)
+    suffixes(choosing_sides(chosen, pages), rest, trays, has_tray, has_sides: true)
   } else {
     Reading { pages, rest: skip_spaces(text) }
   }
@@ -103,8 +122,12 @@ pub spec fn repeated(pages: [Wanted], count: Int) -> [Wanted] {
 }
 
 // A page that already has a tray keeps it, so the innermost one wins.
-pub spec fn choosing(chosen: Frozen<Tray>, pages: [Wanted]) -> [Wanted] {
-  pages.map(page => Wanted { number: page.number, tray: page.tray else chosen })
+pub spec fn choosing_tray(chosen: Frozen<Tray>, pages: [Wanted]) -> [Wanted] {
+  pages.map(page => Wanted { ..page, tray: page.tray else chosen })
+}
+
+pub spec fn choosing_sides(chosen: Sides, pages: [Wanted]) -> [Wanted] {
+  pages.map(page => Wanted { ..page, sides: page.sides else chosen })
 }
 
 pub spec fn skip_spaces(text: [u8]) -> [u8] { text[text.skip(0, spaces)..] }
@@ -164,6 +187,16 @@ pub spec fn tray(text: [u8], trays: Trays) -> (Frozen<Tray>, [u8])? {
   found = try trays.listed()
     .first_where(tray => tray.name.lower_ascii() == name.map(c => c.lower_ascii()))
   (found, rest)
+}
+
+pub spec fn sides(text: [u8]) -> (Sides, [u8])? {
+  opaque
+
+  claim if result is some((_, rest)) { rest.size <= text.size }
+
+  (spelled, rest) = word(letters, text)
+  if spelled == "simplex" { return (:simplex, rest) }
+  if spelled == "duplex" { (:duplex, rest) } else { none }
 }
 
 // The parser skips spaces whenever it looks for a symbol, even one that isn't there. These lemmas

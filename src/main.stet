@@ -7,12 +7,13 @@ import ./duplex { Sheet, Sheets }
 import ./expression
 import ./grammar
 import ./report
-import ./selection { PageNumber, Pages }
+import ./selection { Choices, PageNumber, Pages }
 import ./trays { Trays }
 
 // Plans a two-sided print job, sheet by sheet. An expression such as '1@card, 2-10, (20-15,
-// last)*2' lists pages and ranges. (...) groups them, *N repeats a part, and @TRAY chooses its
-// tray. The part blank takes up one side and prints nothing.
+// last)*2' lists pages and ranges. The part blank takes up one side and prints nothing. (...)
+// groups parts. After a part, *N repeats it, @TRAY chooses its tray, /simplex gives each of its
+// pages a sheet to itself, and /duplex lets them share one, as they do by default.
 data Options {
   expression: Text,        // the pages to print, in order
   page_count: PageNumber,  // how many pages the document has
@@ -122,10 +123,9 @@ fn main() -> u8 {
     return Failure.mistake.report(report.point_at(e, options.expression))
   }
 
-  proof selection.requests_only_real_pages_and_trays(
-    wanted, loaded.default, options.page_count, loaded,
-  )
-  proof duplex.keeps_every_page_in_order(selection.requested(wanted, loaded.default))
+  spec defaults = Choices { tray: loaded.default }
+  proof selection.requests_only_real_pages_and_trays(wanted, defaults, options.page_count, loaded)
+  proof duplex.keeps_every_page_in_order(selection.requested(wanted, defaults))
   sheets = Sheets(Pages(wanted, loaded.default))
   print_plan(sheets, report.Columns(options.page_count, loaded)) catch e {
     return Failure.lost_output.report("the plan is incomplete: {e.unquoted()}")

@@ -55,7 +55,8 @@ fn shop_plan(text: Str, page_count: Int) -> CommandResult {
 test "a blank is laid out as a page is, and a sheet comes from a blank front's tray"
     with scenarios {
   with_tool(() => {
-    expect shop_plan("1, blank, 2-3, blank@lower, 4, 5@card, blank, 6, blank*3", 7) == printed("""
+    job = "1, blank, 2-3, blank@lower, 4, 5@card, blank, 6, blank*3, blank/simplex, 7"
+    expect shop_plan(job, 7) == printed("""
       Sheet  Tray   Front   Back  Paper
           1  upper      1  blank  A4 plain
           2  upper      2      3  A4 plain
@@ -64,10 +65,47 @@ test "a blank is laid out as a page is, and a sheet comes from a blank front's t
           5  upper  blank      6  A4 plain
           6  upper  blank  blank  A4 plain
           7  upper  blank  blank  A4 plain
+          8  upper  blank  blank  A4 plain
+          9  upper      7  blank  A4 plain
       """)
 
     expect shop_plan("1, blank-3", 5)
       == refused(1, "blank can't be an end of a range\n  1, blank-3\n     ^")
+  })
+}
+
+test "a simplex page has a sheet to itself, and /duplex adds no boundary" with scenarios {
+  with_tool(() => {
+    job = "1, (2, 3-5/duplex, 6@card)/simplex@lower, 7 / simplex*2, 8/duplex, 9"
+    expect shop_plan(job, 9) == printed("""
+      Sheet  Tray   Front   Back  Paper
+          1  upper      1  blank  A4 plain
+          2  lower      2  blank  A4 plain
+          3  lower      3      4  A4 plain
+          4  lower      5  blank  A4 plain
+          5  card       6  blank  A4 card
+          6  upper      7  blank  A4 plain
+          7  upper      7  blank  A4 plain
+          8  upper      8      9  A4 plain
+      """)
+
+    expect shop_plan("1-3/simplex*2/duplex", 5) == refused(1, """
+      this part is already simplex or duplex
+        1-3/simplex*2/duplex
+                     ^
+      """)
+  })
+}
+
+test "the language's words may be the names of trays" with scenarios {
+  with_tool(() => {
+    write_file("trays", "blank = A4\nsimplex = A4\nduplex = A4\n")
+    expect plan("blank@simplex, 1@blank, blank@duplex/simplex, 2") == printed("""
+      Sheet  Tray     Front   Back  Paper
+          1  simplex  blank      1  A4
+          2  duplex   blank  blank  A4
+          3  blank        2  blank  A4
+      """)
   })
 }
 
@@ -153,7 +191,7 @@ test "a wrong command line or an unreadable file exits with 2" with scenarios {
     }
 
     help = run_command("--help").stdout
-    for form in ["@TRAY", "blank"] { expect help.contains(form) }
+    for form in ["@TRAY", "blank", "/simplex", "/duplex"] { expect help.contains(form) }
   })
 }
 
@@ -245,6 +283,7 @@ type Job =
   | both(Job, Job)
   | repeat(Job, Copies)
   | from_tray(Job, Source)
+  | with_sides(Job, is_simplex: Bool)
 
 fn Job.written(self) -> Text {
   match self {
@@ -254,6 +293,8 @@ fn Job.written(self) -> Text {
     :both(first, second) => "{first.written()}, {second.written()}"
     :repeat(part, copies) => "{part.grouped()}*{copies}"
     :from_tray(part, source) => "{part.grouped()}@{source.name}"
+    :with_sides(part, is_simplex) =>
+      "{part.grouped()}/{if is_simplex { "simplex" } else { "duplex" }}"
   }
 }
 
@@ -261,31 +302,42 @@ fn Job.grouped(self) -> Text {
   if self is :page(_) | :range(_, _) | :blank { @written() } else { "({@written()})" }
 }
 
-// A page's source is none until some part around it chooses one.
-fn Job.pages(self) -> List<(Text, Source?)> {
+// A page or a blank. Its choices are none until some part around it makes them.
+data Side { text: Text, source: Source? = none, is_simplex: Bool? = none }
+
+fn Job.sides(self) -> List<Side> {
   match self {
-    :page(number) => [("{number}", none)]
-    :blank => [("blank", none)]
+    :page(number) => [Side { text: "{number}" }]
+    :blank => [Side { text: "blank" }]
     :range(from, to) => {
-      var pages = List<(Text, Source?)>()
-      for number in min(from, to)..=max(from, to) { pages.push(("{number}", none)) }
-      if from <= to { pages } else { pages.reversed() }
+      var sides = List<Side>()
+      for number in min(from, to)..=max(from, to) { sides.push(Side { text: "{number}" }) }
+      if from <= to { sides } else { sides.reversed() }
     }
-    :both(first, second) => first.pages() + second.pages()
-    :repeat(part, copies) => part.pages().repeat(copies)
-    :from_tray(part, source) => part.pages().map(((number, own)) => (number, some(own else source)))
+    :both(first, second) => first.sides() + second.sides()
+    :repeat(part, copies) => part.sides().repeat(copies)
+    :from_tray(part, source) =>
+      part.sides().map(side => Side { ..side, source: side.source else source })
+    :with_sides(part, is_simplex) =>
+      part.sides().map(side => Side { ..side, is_simplex: side.is_simplex else is_simplex })
   }
 }
 
-// Each run of pages on one paper is cut into pairs.
+fn Printer.source(self, side: Side) -> Source { side.source else @default }
+
+// Each run of duplex sides on one paper is cut into pairs.
 fn expected_rows(job: Job, printer: Printer) -> List<Text> {
-  pages = job.pages().map(((number, source)) => (number, source else printer.default))
+  sides = job.sides()
   var rows: List<Text> = ["Sheet Tray Front Back Paper"]
-  for run in pages.chunks_by(((_, source)) => printer.load(source).stock) {
-    for pair in run.chunks(2) {
-      (front, source) = pair[0]
-      back = if pair.size == 2 { "{pair[1].0}" } else { "blank" }
-      rows.push("{rows.size} {printer.name(source)} {front} {back} {printer.load(source).paper()}")
+  for run in sides.chunks_by(
+    side => (printer.load(printer.source(side)).stock, side.is_simplex == true)
+  ) {
+    for pair in run.chunks(if run[0].is_simplex == true { 1 } else { 2 }) {
+      source = printer.source(pair[0])
+      back = pair.get(1)?.text else "blank"
+      rows.push(
+        "{rows.size} {printer.name(source)} {pair[0].text} {back} {printer.load(source).paper()}"
+      )
     }
   }
 
@@ -341,15 +393,17 @@ test "a row shows any page numbers and names in full" (
 }
 
 // `caret` is how far into `text` the mistake is.
-table Slip     | text: Str        | caret: Int | message: Str {
-  past_end     | "3-21"           | 2          | "there's no page 21: the document has pages 1 to 20"
-  no_copies    | "3 * 0"          | 4          | "a part has to be printed at least once"
-  unknown_tray | "3@ tissue"      | 3          | "there's no tray named tissue: the file lists upper, lower, by_pass"
-  second_tray  | "3@upper @lower" | 8          | "this part already has a tray"
-  no_comma     | "3 4"            | 2          | "expected a comma, *TIMES, @TRAY or )"
-  blank_from   | "blank -3"       | 0          | "blank can't be an end of a range"
-  blank_to     | "3- blank"       | 3          | "blank can't be an end of a range"
-  empty_part   | "3, ,4"          | 3          | "expected a page number, last, blank or ("
+table Slip     | text: Str          | caret: Int | message: Str {
+  past_end     | "3-21"             | 2          | "there's no page 21: the document has pages 1 to 20"
+  no_copies    | "3 * 0"            | 4          | "a part has to be printed at least once"
+  unknown_tray | "3@ tissue"        | 3          | "there's no tray named tissue: the file lists upper, lower, by_pass"
+  second_tray  | "3@upper @lower"   | 8          | "this part already has a tray"
+  no_comma     | "3 4"              | 2          | "expected a comma, *TIMES, @TRAY, /simplex, /duplex or )"
+  second_sides | "3/duplex /duplex" | 9          | "this part is already simplex or duplex"
+  other_sides  | "3/ both"          | 3          | "expected simplex or duplex after the /"
+  blank_from   | "blank -3"         | 0          | "blank can't be an end of a range"
+  blank_to     | "3- blank"         | 3          | "blank can't be an end of a range"
+  empty_part   | "3, ,4"            | 3          | "expected a page number, last, blank or ("
 }
 
 test "a mistake amid valid parts is pointed at" (earlier: Job, later: Job, is_on_new_line: Bool)

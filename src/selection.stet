@@ -3,6 +3,7 @@ import ./trays { Tray, Trays }
 
 pub type PageNumber = Int where it >= 1
 pub type Times = Int where it >= 1
+pub type Sides = simplex | duplex
 
 pub type Selection =
   | range(first: PageNumber, last: PageNumber)
@@ -10,31 +11,38 @@ pub type Selection =
   | sequence(List<Frozen<Selection>>)
   | repeat(Frozen<Selection>, Times)
   | from_tray(Frozen<Selection>, Frozen<Tray>)
+  | with_sides(Frozen<Selection>, Sides)
 
-// A page of the document, or a `blank` if it has no number, and the tray that was chosen for it.
-pub data Page { number: Int?, tray: Frozen<Tray> }
+// What holds for a part's pages, unless they choose otherwise.
+pub data Choices { tray: Frozen<Tray>, sides: Sides = :duplex }
 
-// The meaning of a selection, where `tray` is for the pages that don't choose their own.
-pub spec fn requested(selection: Selection, tray: Frozen<Tray>) -> [Page] {
+// A page of the document, or a `blank` if it has no number, and what was chosen for it.
+pub data Page { number: Int?, tray: Frozen<Tray>, sides: Sides }
+
+pub fn Choices.page(self, number: Int?) -> Page { Page { number, tray: @tray, sides: @sides } }
+
+// The meaning of a selection, given the choices of the parts around it.
+pub spec fn requested(selection: Selection, around: Choices) -> [Page] {
   match selection {
-    :range(first, last) => counted(first, last, tray)
-    :blank => [Page { number: none, tray }]
-    :sequence(parts) => parts.flat_map(part => requested(part.value, tray))
-    :repeat(part, times) => copies(requested(part.value, tray), times)
-    :from_tray(part, chosen) => requested(part.value, chosen)
+    :range(first, last) => counted(first, last, around)
+    :blank => [around.page(none)]
+    :sequence(parts) => parts.flat_map(part => requested(part.value, around))
+    :repeat(part, times) => copies(requested(part.value, around), times)
+    :from_tray(part, tray) => requested(part.value, Choices { ..around, tray })
+    :with_sides(part, sides) => requested(part.value, Choices { ..around, sides })
   }
 }
 
-pub spec fn counted(first: PageNumber, last: PageNumber, tray: Frozen<Tray>) -> [Page] {
+pub spec fn counted(first: PageNumber, last: PageNumber, around: Choices) -> [Page] {
   decreases (last - first).abs()
   claim result.size == (last - first).abs() + 1
   claim every at, page in result {
-    page.tray == tray and page.number == if first <= last { first + at } else { first - at }
+    page == around.page(if first <= last { first + at } else { first - at })
   }
 
-  start = [Page { number: first, tray }]
+  start = [around.page(first)]
   if first == last { return start }
-  start + counted(if first < last { first + 1 } else { first - 1 }, last, tray)
+  start + counted(if first < last { first + 1 } else { first - 1 }, last, around)
 }
 
 pub spec fn copies(pages: [Page], times: Int) -> [Page] {
@@ -47,19 +55,19 @@ pub spec fn is_within(selection: Selection, page_count: Int, trays: Trays) -> Bo
     :range(first, last) => first <= page_count and last <= page_count
     :blank => true
     :sequence(parts) => every part in parts { is_within(part.value, page_count, trays) }
-    :repeat(part, _) => is_within(part.value, page_count, trays)
+    :repeat(part, _) | :with_sides(part, _) => is_within(part.value, page_count, trays)
     :from_tray(part, tray) => trays.listed().has(tray) and is_within(part.value, page_count, trays)
   }
 }
 
 pub proof fn requests_only_real_pages_and_trays(
   selection: Selection,
-  tray: Frozen<Tray>,
+  around: Choices,
   page_count: Int,
   trays: Trays,
 ) {
-  require is_within(selection, page_count, trays), trays.listed().has(tray)
-  claim every page in requested(selection, tray) { can_be_printed(page, page_count, trays) }
+  require is_within(selection, page_count, trays), trays.listed().has(around.tray)
+  claim every page in requested(selection, around) { can_be_printed(page, page_count, trays) }
 }
 
 pub spec fn can_be_printed(page: Page, page_count: Int, trays: Trays) -> Bool {
@@ -70,19 +78,21 @@ pub spec fn can_be_printed(page: Page, page_count: Int, trays: Trays) -> Bool {
 // one. What comes next is at the end of `stack`.
 pub type Pages { stack: List<Pending> }
 
-data Pending { selection: Frozen<Selection>, tray: Frozen<Tray> }
+data Pending { selection: Frozen<Selection>, around: Choices }
 
 pub fn Pages.new(take selection: Selection, default_tray: Frozen<Tray>) -> Pages {
-  claim result.remaining() == requested(old selection, default_tray)
+  claim result.remaining() == requested(old selection, Choices { tray: default_tray })
 
-  Pages { stack: [Pending { selection: Frozen.of(selection), tray: default_tray }] }
+  Pages {
+    stack: [Pending { selection: Frozen.of(selection), around: Choices { tray: default_tray } }],
+  }
 }
 
 pub spec fn Pages.remaining(self) -> [Page] { stacked(@stack) }
 
 spec fn stacked(stack: [Pending]) -> [Page] {
   top = stack.last() else return []
-  requested(top.selection.value, top.tray) + stacked(stack[..stack.size - 1])
+  requested(top.selection.value, top.around) + stacked(stack[..stack.size - 1])
 }
 
 // Bounds the steps that can come before the next page.
@@ -95,7 +105,7 @@ spec fn work_in(selection: Selection) -> Int {
     :range(_, _) | :blank => 0
     :sequence(parts) => parts.sum(part => work_in(part.value))
     :repeat(part, times) => times * (1 + work_in(part.value))
-    :from_tray(part, _) => work_in(part.value)
+    :from_tray(part, _) | :with_sides(part, _) => work_in(part.value)
   }
 }
 
@@ -113,23 +123,24 @@ pub Pages is Iterator {
       invariant @remaining() == (old self).remaining()
       decreases @work()
 
-      tray = pending.tray
+      around = pending.around
       match pending.selection.value {
         :range(first, last) => {
           if first != last {
             second = first + (last - first).sign()
-            @put_next(Frozen.of(:range(second, last)), tray)
+            @put_next(Frozen.of(:range(second, last)), around)
           }
 
-          return Page { number: first, tray }
+          return around.page(first)
         }
-        :blank => return Page { number: none, tray }
-        :sequence(parts) => @put_all_next(parts, tray)
+        :blank => return around.page(none)
+        :sequence(parts) => @put_all_next(parts, around)
         :repeat(part, times) => {
-          if times > 1 { @put_next(Frozen.of(:repeat(part, times - 1)), tray) }
-          @put_next(part, tray)
+          if times > 1 { @put_next(Frozen.of(:repeat(part, times - 1)), around) }
+          @put_next(part, around)
         }
-        :from_tray(part, chosen) => @put_next(part, chosen)
+        :from_tray(part, tray) => @put_next(part, Choices { ..around, tray })
+        :with_sides(part, sides) => @put_next(part, Choices { ..around, sides })
       }
     }
 
@@ -137,16 +148,17 @@ pub Pages is Iterator {
   }
 }
 
-fn Pages.put_next(edit self, selection: Frozen<Selection>, tray: Frozen<Tray>) {
-  claim @remaining() == requested(selection.value, tray) + (old self).remaining()
+fn Pages.put_next(edit self, selection: Frozen<Selection>, around: Choices) {
+  claim @remaining() == requested(selection.value, around) + (old self).remaining()
   claim @work() == (old self).work() + work_in(selection.value)
 
-  @stack.push(Pending { selection, tray })
+  @stack.push(Pending { selection, around })
 }
 
-fn Pages.put_all_next(edit self, parts: [Frozen<Selection>], tray: Frozen<Tray>) {
-  claim @remaining() == parts.flat_map(part => requested(part.value, tray)) + (old self).remaining()
+fn Pages.put_all_next(edit self, parts: [Frozen<Selection>], around: Choices) {
+  claim @remaining()
+    == parts.flat_map(part => requested(part.value, around)) + (old self).remaining()
   claim @work() == (old self).work() + parts.sum(part => work_in(part.value))
 
-  for part in reverse parts { @put_next(part, tray) }
+  for part in reverse parts { @put_next(part, around) }
 }

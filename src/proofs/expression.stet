@@ -5,10 +5,11 @@ part of expression
 spec fn wanted(selection: Selection) -> [Wanted] {
   match selection {
     :range(first, last) => grammar.span(first, last)
-    :blank => [Wanted { number: none, tray: none }]
+    :blank => [Wanted { number: none }]
     :sequence(parts) => parts.flat_map(part => wanted(part.value))
     :repeat(part, times) => grammar.repeated(wanted(part.value), times)
-    :from_tray(part, chosen) => grammar.choosing(chosen, wanted(part.value))
+    :from_tray(part, chosen) => grammar.choosing_tray(chosen, wanted(part.value))
+    :with_sides(part, chosen) => grammar.choosing_sides(chosen, wanted(part.value))
   }
 }
 
@@ -16,47 +17,52 @@ spec fn all_wanted(parts: [Frozen<Selection>]) -> [Wanted] {
   parts.flat_map(part => wanted(part.value))
 }
 
-proof fn wanted_is_requested(selection: Selection, tray: Frozen<Tray>) {
-  claim grammar.with_default(tray, wanted(selection)) == requested(selection, tray)
+proof fn wanted_is_requested(selection: Selection, around: Choices) {
+  claim grammar.with_defaults(around.tray, around.sides, wanted(selection))
+    == requested(selection, around)
 
   match selection {
-    :range(first, last) => span_is_counted(first, last, tray)
+    :range(first, last) => span_is_counted(first, last, around)
     :blank => {}
     :sequence(parts) => {
       prove every part in parts {
-        grammar.with_default(tray, wanted(part.value)) == requested(part.value, tray)
+        grammar.with_defaults(around.tray, around.sides, wanted(part.value))
+          == requested(part.value, around)
       } by {
-        wanted_is_requested(part.value, tray)
+        wanted_is_requested(part.value, around)
       }
 
-      parts_are_requested(parts, tray)
+      parts_are_requested(parts, around)
     }
     :repeat(part, times) => {
-      wanted_is_requested(part.value, tray)
-      repeated_is_copies(wanted(part.value), times, tray)
+      wanted_is_requested(part.value, around)
+      repeated_is_copies(wanted(part.value), times, around)
     }
-    :from_tray(part, chosen) => wanted_is_requested(part.value, chosen)
+    :from_tray(part, tray) => wanted_is_requested(part.value, Choices { ..around, tray })
+    :with_sides(part, sides) => wanted_is_requested(part.value, Choices { ..around, sides })
   }
 }
 
-proof fn parts_are_requested(parts: [Frozen<Selection>], tray: Frozen<Tray>) {
+proof fn parts_are_requested(parts: [Frozen<Selection>], around: Choices) {
   require every part in parts {
-    grammar.with_default(tray, wanted(part.value)) == requested(part.value, tray)
+    grammar.with_defaults(around.tray, around.sides, wanted(part.value))
+      == requested(part.value, around)
   }
 
-  claim grammar.with_default(tray, all_wanted(parts))
-    == parts.flat_map(part => requested(part.value, tray))
+  claim grammar.with_defaults(around.tray, around.sides, all_wanted(parts))
+    == parts.flat_map(part => requested(part.value, around))
 
-  if not parts.is_empty() { parts_are_requested(parts[..parts.size - 1], tray) }
+  if not parts.is_empty() { parts_are_requested(parts[..parts.size - 1], around) }
 }
 
-proof fn span_is_counted(first: PageNumber, last: PageNumber, tray: Frozen<Tray>) {
-  claim grammar.with_default(tray, grammar.span(first, last)) == counted(first, last, tray)
+proof fn span_is_counted(first: PageNumber, last: PageNumber, around: Choices) {
+  claim grammar.with_defaults(around.tray, around.sides, grammar.span(first, last))
+    == counted(first, last, around)
 }
 
-proof fn repeated_is_copies(pages: [Wanted], times: Int, tray: Frozen<Tray>) {
-  claim grammar.with_default(tray, grammar.repeated(pages, times))
-    == copies(grammar.with_default(tray, pages), times)
+proof fn repeated_is_copies(pages: [Wanted], times: Int, around: Choices) {
+  claim grammar.with_defaults(around.tray, around.sides, grammar.repeated(pages, times))
+    == copies(grammar.with_defaults(around.tray, around.sides, pages), times)
 }
 
 // The grammar is recursive, and the parser is a loop. These give the meaning of the whole
@@ -105,7 +111,7 @@ spec fn after_list(
   }
 
   if open.is_empty() and grammar.skip_spaces(text).is_empty() {
-    grammar.with_default(trays.default, done)
+    grammar.with_defaults(trays.default, :duplex, done)
   } else {
     none
   }
@@ -121,7 +127,7 @@ spec fn after_close(
   decreases (open.size, 0)
 
   group = try open.last()
-  closed = try grammar.suffixes(done, text, trays, has_tray: false)
+  closed = try grammar.suffixes(done, text, trays, has_tray: false, has_sides: false)
   after_part(
     open[..open.size - 1],
     all_wanted(group.outer_parts) + closed.pages,
