@@ -18,11 +18,12 @@ and a file that says which paper is in each tray:
         4  lower     19     18  A4 plain
         5  upper      3      3  A4 plain
 
-A back stays blank when the next page needs different paper, or the job is over. A sheet comes from
-its front page's tray, so page 20 shares sheet 3: `lower` holds the same paper as `upper`.
+A back stays blank where a set starts or ends, where its front or the next page is simplex, where
+the paper changes, or where the job ends. A sheet comes from its front page's tray, so page 20
+shares sheet 3: `lower` holds the same paper as `upper`.
 
 ## Expressions
-Put the expression in quotes, since `*` and parentheses mean something to the shell.
+Put the expression in quotes, since `*`, parentheses and brackets mean something to the shell.
 
 | Write | To print |
 |-|-|
@@ -35,6 +36,8 @@ Put the expression in quotes, since `*` and parentheses mean something to the sh
 | `blank`, `blank@card*2` | nothing, on one side. It's laid out as a page is, but can't be an end of a range |
 | `1-3/simplex`, `blank@pink/simplex` | each page on the front of a sheet of its own |
 | `(1, 2-3/duplex)/simplex` | page 1 alone, and 2 and 3 on one sheet: the innermost choice wins, and the default is duplex |
+| `[1-3]`, `[blank, last]@card` | a set: a group that starts on a new sheet, as does whatever follows it |
+| `[1-3]*2`, `[(1-3)*2]` | two sets, and one set. Sets and groups nest in each other |
 
 ## The tray file
 Each line is `NAME = PAPER`, and **the first tray is the default**. A name is made of A to Z, digits,

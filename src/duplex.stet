@@ -1,13 +1,16 @@
 // Lays pages out on the two sides of sheets.
 import unicode
-import ./selection { Page, Pages }
+import ./selection { Edge, Item, Page, Pages }
 import ./trays { as_seen }
 
 // A sheet is drawn from its front page's tray. A back that's none stays blank.
 pub data Sheet { front: Page, back: Page? }
 
-// Yields the sheets for some pages, one at a time. `waiting` is the next sheet's front.
-pub type Sheets { waiting: Page?, pages: Pages }
+// The edges of sets keep their places, between sheets.
+pub type Laid = sheet(Sheet) | edge(Edge)
+
+// Lays out some pages, one sheet or edge at a time. `waiting` is the next edge or the next front.
+pub type Sheets { waiting: Item?, pages: Pages }
 
 pub fn Sheets.new(take pages: Pages) -> Sheets {
   claim result.remaining() == layout((old pages).remaining())
@@ -17,21 +20,28 @@ pub fn Sheets.new(take pages: Pages) -> Sheets {
 }
 
 pub Sheets is Iterator {
-  fn next(edit self) -> Sheet? {
+  fn next(edit self) -> Laid? {
     claim match result {
-      some(sheet) => (old self).remaining() == [sheet] + @remaining()
+      some(laid) => (old self).remaining() == [laid] + @remaining()
       none => (old self).remaining().is_empty() and @remaining().is_empty()
     }
 
-    front = try @waiting.take()
+    front = match try @waiting.take() {
+      :page(page) => page
+      :edge(edge) => {
+        @waiting = @pages.next()
+        return :edge(edge)
+      }
+    }
+
     following = @pages.next()
-    if following is some(back) and can_share(front, back) {
+    if following is some(:page(back)) and can_share(front, back) {
       @waiting = @pages.next()
-      return Sheet { front, back }
+      return :sheet(Sheet { front, back })
     }
 
     @waiting = following
-    Sheet { front, back: none }
+    :sheet(Sheet { front, back: none })
   }
 }
 
@@ -41,17 +51,20 @@ fn can_share(front: Page, back: Page) -> Bool {
   front.sides is :duplex and back.sides is :duplex and front.tray.paper_key == back.tray.paper_key
 }
 
-pub spec fn Sheets.remaining(self) -> [Sheet] {
-  front = @waiting else return []
-  layout([front] + @pages.remaining())
+pub spec fn Sheets.remaining(self) -> [Laid] {
+  first = @waiting else return []
+  layout([first] + @pages.remaining())
 }
 
-pub spec fn layout(pages: [Page]) -> [Sheet] {
-  front = pages.first() else return []
-  if pages.get(1) is some(back) and belong_together(front, back) {
-    [Sheet { front, back }] + layout(pages[2..])
-  } else {
-    [Sheet { front, back: none }] + layout(pages[1..])
+pub spec fn layout(items: [Item]) -> [Laid] {
+  first = items.first() else return []
+  match first {
+    :edge(edge) => [:edge(edge)] + layout(items[1..])
+    :page(front) => if items.get(1) is some(:page(back)) and belong_together(front, back) {
+      [:sheet(Sheet { front, back })] + layout(items[2..])
+    } else {
+      [:sheet(Sheet { front, back: none })] + layout(items[1..])
+    }
   }
 }
 
@@ -68,30 +81,51 @@ pub spec fn sides(sheet: Sheet) -> [Page] {
   if sheet.back is some(back) { [sheet.front, back] } else { [sheet.front] }
 }
 
-// Reading the sheets, front and then back, gives the pages: none is lost, added or moved.
-pub proof fn keeps_every_page_in_order(pages: [Page]) {
-  claim layout(pages).flat_map(sheet => sides(sheet)) == pages
-}
-
-pub proof fn never_prints_on_the_wrong_paper(pages: [Page]) {
-  claim every sheet in layout(pages) {
-    if sheet.back is some(back) { same_paper(sheet.front, back) }
+pub spec fn contents(laid: Laid) -> [Item] {
+  match laid {
+    :sheet(sheet) => if sheet.back is some(back) {
+      [:page(sheet.front), :page(back)]
+    } else {
+      [:page(sheet.front)]
+    }
+    :edge(edge) => [:edge(edge)]
   }
 }
 
-pub proof fn never_shares_a_simplex_sheet(pages: [Page]) {
-  claim every sheet in layout(pages) {
-    if sides(sheet).any(page => page.sides is :simplex) { sheet.back is none }
+// Reading the sheets, front and then back, gives the pages: none is lost, added or moved, or ends
+// up on the other side of a set's edge.
+pub proof fn keeps_every_page_in_order(items: [Item]) {
+  claim layout(items).flat_map(laid => contents(laid)) == items
+}
+
+pub proof fn never_prints_on_the_wrong_paper(items: [Item]) {
+  claim every laid in layout(items) {
+    if laid is :sheet(sheet) and sheet.back is some(back) { same_paper(sheet.front, back) }
   }
 }
 
-// Only a simplex page, a change of paper or the end of the job leaves a back blank.
-pub proof fn never_wastes_a_back(pages: [Page]) {
-  spec sheets = layout(pages)
-  claim every at in 1..sheets.size {
-    (front, next) = (sheets[at - 1].front, sheets[at].front)
-    if sheets[at - 1].back is none {
-      front.sides is :simplex or next.sides is :simplex or not same_paper(front, next)
+pub proof fn never_shares_a_simplex_sheet(items: [Item]) {
+  claim every laid in layout(items) {
+    if laid is :sheet(sheet) and sides(sheet).any(page => page.sides is :simplex) {
+      sheet.back is none
+    }
+  }
+}
+
+// A set's sheets are those that it would have as a job of its own, whatever is around it.
+pub proof fn a_set_shares_no_sheet(earlier: [Item], set: [Item], later: [Item]) {
+  claim layout(earlier + [:edge(:set_start)] + set + [:edge(:set_end)] + later)
+    == layout(earlier) + [:edge(:set_start)] + layout(set) + [:edge(:set_end)] + layout(later)
+}
+
+// Only a set's edge, a simplex page, a change of paper or the end of the job leaves a back blank.
+pub proof fn never_wastes_a_back(items: [Item]) {
+  spec laid = layout(items)
+  claim every at in 1..laid.size {
+    if laid[at - 1] is :sheet(sheet) and sheet.back is none and laid[at] is :sheet(next) {
+      sheet.front.sides is :simplex
+        or next.front.sides is :simplex
+        or not same_paper(sheet.front, next.front)
     }
   }
 }

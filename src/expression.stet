@@ -1,15 +1,16 @@
 // Reads an expression, and checks it against the document and the trays.
 //
 //     list = part { "," part }
-//     part = ( page [ "-" page ] | "blank" | "(" list ")" ) { "*" number | "@" tray | "/" sides }
+//     part = ( page [ "-" page ] | "blank" | "(" list ")" | "[" list "]" ) { suffix }
+//     suffix = "*" number | "@" tray | "/" sides
 //     page = number | "last"
 //     sides = "simplex" | "duplex"
 part proofs/expression
 
 import scan { Scanner }
-import ./grammar { Reading, Wanted }
+import ./grammar { Reading, Wanted, WantedPage }
 import ./selection {
-  Choices, Page, PageNumber, Selection, Sides, Times, copies, counted, is_within, requested,
+  Choices, Item, PageNumber, Selection, Sides, Times, copies, counted, is_within, requested,
 }
 import ./trays { Tray, Trays, name_characters }
 
@@ -18,8 +19,13 @@ const digits = ascii_set("0123456789")
 const letters = ascii_set_where(c => c.is_letter())
 const blank_in_range = "blank can't be an end of a range"
 
-// A group whose ")" is still to come: where its "(" is, and the parts of the list around it.
-data OpenGroup { start: Size, outer_parts: List<Frozen<Selection>> }
+table Bracket | opening: Str | closing: Str {
+  group       | "("          | ")"
+  set         | "["          | "]"
+}
+
+// A group or a set that's still to be closed: where it opens, and the parts of the list around it.
+data OpenGroup { bracket: Bracket, start: Size, outer_parts: List<Frozen<Selection>> }
 
 // Open groups are kept in a list and not on the call stack, so they can nest to any depth.
 pub fn parse(text: Str, page_count: PageNumber, trays: Trays) -> Selection {
@@ -41,22 +47,41 @@ pub fn parse(text: Str, page_count: PageNumber, trays: Trays) -> Selection {
     decreases input.rest.size
 
     proof reads_one_part(open, all_wanted(parts), input.rest, page_count, trays)
-    if eat_symbol(edit input, "(") {
-      open.push(OpenGroup { start: input.offset() - 1, outer_parts: replace(edit parts, []) })
+    if eat_opening(edit input) is some(bracket) {
+      open.push(OpenGroup {
+        bracket,
+        start: input.offset() - 1,
+        outer_parts: replace(edit parts, []),
+      })
+
+      if bracket is :set { parts.push(Frozen.of(:edge(:set_start))) }
       continue
     }
 
     spec unread = input.rest.size
     plain = parse_range_or_blank(edit input, page_count)
     parts.push(parse_suffixes(edit input, plain, trays))
-    while eat_symbol(edit input, ")") {
+    while eat_closing(edit input) is some(bracket) {
       invariant after_part(open, all_wanted(parts), input.rest, page_count, trays)
         == grammar.meaning(text, page_count, trays)
       invariant input.rest.size <= unread
 
-      prove after_close(open, all_wanted(parts), input.rest, page_count, trays)
+      prove after_close(open, bracket, all_wanted(parts), input.rest, page_count, trays)
         == grammar.meaning(text, page_count, trays)
-      group = open.pop() else fail error_in(input, ")", "this ) closes no group")
+      group = open.pop() else fail error_in(
+        input,
+        bracket.closing,
+        "this {bracket.closing} closes no {bracket.name}",
+      )
+      if group.bracket != bracket {
+        fail error_in(
+          input,
+          bracket.closing,
+          "expected {group.bracket.closing} to close the {group.bracket.name}",
+        )
+      }
+
+      if bracket is :set { parts.push(Frozen.of(:edge(:set_end))) }
       inner_parts = replace(edit parts, group.outer_parts)
       parts.push(parse_suffixes(edit input, :sequence(inner_parts), trays))
     }
@@ -66,11 +91,13 @@ pub fn parse(text: Str, page_count: PageNumber, trays: Trays) -> Selection {
 
   input.skip_while(spaces)
   if not input.is_at_end() {
-    ending = if open.is_empty() { "the end" } else { ")" }
+    ending = if open.last() is some(group) { group.bracket.closing } else { "the end" }
     fail input.error("expected a comma, *TIMES, @TRAY, /simplex, /duplex or {ending}")
   }
 
-  if open.last() is some(group) { fail input.error_at(group.start, "this ( is never closed") }
+  if open.last() is some(group) {
+    fail input.error_at(group.start, "this {group.bracket.opening} is never closed")
+  }
 
   proof wanted_is_requested(:sequence(parts), Choices { tray: trays.default })
   :sequence(parts)
@@ -100,7 +127,7 @@ fn parse_range_or_blank(edit input: Scanner, page_count: PageNumber) -> Selectio
   }
 
   first = parse_page(edit input, page_count)
-    else fail input.error("expected a page number, last, blank or (")
+    else fail input.error("expected a page number, last, blank, ( or [")
   if not eat_symbol(edit input, "-") { return :range(first, first) }
 
   if eat_keyword(edit input, "blank") { fail error_in(input, "blank", blank_in_range) }
@@ -128,7 +155,7 @@ fn parse_page(edit input: Scanner, page_count: PageNumber) -> PageNumber? {
   fail error_in(input, word, "there's no page {word}: the document has {pages}")
 }
 
-// Applies the repeats, the tray and the sides that follow a range, a blank or a group.
+// Applies the repeats, the tray and the sides that follow a range, a blank, a group or a set.
 fn parse_suffixes(edit input: Scanner, take base: Selection, trays: Trays) -> Frozen<Selection> {
   claim if succeeds {
     every page_count: Int {
@@ -213,6 +240,26 @@ fn parse_sides(edit input: Scanner) -> Sides {
 
   word = eat_word(edit input, letters)
   Sides.from_name(word) else fail error_in(input, word, "expected simplex or duplex after the /")
+}
+
+fn eat_opening(edit input: Scanner) -> Bracket? {
+  if eat_symbol(edit input, "(") {
+    :group
+  } else if eat_symbol(edit input, "[") {
+    :set
+  } else {
+    none
+  }
+}
+
+fn eat_closing(edit input: Scanner) -> Bracket? {
+  if eat_symbol(edit input, ")") {
+    :group
+  } else if eat_symbol(edit input, "]") {
+    :set
+  } else {
+    none
+  }
 }
 
 // Scanner's own eat_token, eat_word and eat_keyword would do for these three. But they skip

@@ -1,4 +1,4 @@
-import ./selection { Pages }
+import ./selection { Page, Pages }
 
 // Shows a page as its tray and its number (_ for a blank), and a ! if it's simplex.
 fn label(page: Page) -> Text {
@@ -11,7 +11,13 @@ fn label(page: Page) -> Text {
 fn shown(text: Str, page_count: PageNumber = 20) -> Text {
   loaded = trays.parse("a = plain\nb = plain\nc = card") catch e { panic("{e}") }
   parsed = parse(text, page_count, loaded) catch e { return "{e.column}: {e.message}" }
-  Pages(parsed, loaded.default).map(label).join(" ")
+  labels = Pages(parsed, loaded.default).map(item => match item {
+    :page(page) => label(page)
+    :edge(:set_start) => "["
+    :edge(:set_end) => "]"
+  })
+
+  labels.join(" ")
 }
 
 test "pages and ranges come out as written" {
@@ -44,8 +50,8 @@ test "a blank is one word in lower case, and can't be an end of a range" {
   expect shown("1, blank - 3") == "4: blank can't be an end of a range"
   expect shown("1- blank") == "4: blank can't be an end of a range"
   expect shown("blank-blank") == "1: blank can't be an end of a range"
-  expect shown("Blank") == "1: expected a page number, last, blank or ("
-  expect shown("blanks") == "1: expected a page number, last, blank or ("
+  expect shown("Blank") == "1: expected a page number, last, blank, ( or ["
+  expect shown("blanks") == "1: expected a page number, last, blank, ( or ["
 }
 
 test "the innermost choice of sides wins, and ends with its part" {
@@ -72,6 +78,22 @@ test "a part makes one choice of sides, which is simplex or duplex" {
     == "4: expected simplex or duplex after the /"
 }
 
+test "each repetition is its own set, and a set takes whatever may follow a group" {
+  expect shown("[1-2]*2") == "[ a1 a2 ] [ a1 a2 ]"
+  expect shown("[(1-2)*2]") == "[ a1 a2 a1 a2 ]"
+  expect shown(" [ 1 , ( [ 2@c ] , 3 ) ] @b / simplex, 4") == "[ b1! [ c2! ] b3! ] a4"
+}
+
+test "a set isn't empty, and a bracket is closed by its own kind" {
+  expect shown("[ ]") == "3: expected a page number, last, blank, ( or ["
+  expect shown("1, [2, [3]") == "4: this [ is never closed"
+  expect shown("[1]]") == "4: this ] closes no set"
+  expect shown("([1)]") == "4: expected ] to close the set"
+  expect shown("[(1])") == "4: expected ) to close the group"
+  expect shown("([1]-2)") == "5: expected a comma, *TIMES, @TRAY, /simplex, /duplex or )"
+  expect shown("[(1)[2]]") == "5: expected a comma, *TIMES, @TRAY, /simplex, /duplex or ]"
+}
+
 test "a page has to be in the document" {
   expect shown("0") == "1: there's no page 0: the document has pages 1 to 20"
   expect shown("1- 21") == "4: there's no page 21: the document has pages 1 to 20"
@@ -94,10 +116,10 @@ test "a repeat needs a positive number" {
 }
 
 test "a mistake in the syntax is pointed at" {
-  expect shown("") == "1: expected a page number, last, blank or ("
-  expect shown("1, ") == "4: expected a page number, last, blank or ("
-  expect shown("()") == "2: expected a page number, last, blank or ("
-  expect shown("lastly") == "1: expected a page number, last, blank or ("
+  expect shown("") == "1: expected a page number, last, blank, ( or ["
+  expect shown("1, ") == "4: expected a page number, last, blank, ( or ["
+  expect shown("()") == "2: expected a page number, last, blank, ( or ["
+  expect shown("lastly") == "1: expected a page number, last, blank, ( or ["
   expect shown("1-(2)") == "3: expected a page number or last"
   expect shown("1 2") == "3: expected a comma, *TIMES, @TRAY, /simplex, /duplex or the end"
   expect shown("(1-2-3)") == "5: expected a comma, *TIMES, @TRAY, /simplex, /duplex or )"

@@ -2,12 +2,13 @@
 // no code with the parser, which is proved to agree with it.
 //
 //     list = part { "," part }
-//     part = ( page [ "-" page ] | "blank" | "(" list ")" ) { "*" number | "@" tray | "/" sides }
+//     part = ( page [ "-" page ] | "blank" | "(" list ")" | "[" list "]" ) { suffix }
+//     suffix = "*" number | "@" tray | "/" sides
 //     page = number | "last"
 //     sides = "simplex" | "duplex"
 //
 // Each function reads from the start of a text, and returns none if there's a mistake there.
-import ./selection { Page, PageNumber, Sides }
+import ./selection { Edge, Item, Page, PageNumber, Sides }
 import ./trays { Tray, Trays }
 
 const spaces = ascii_set(" \t\n\r\u{c}")
@@ -17,13 +18,14 @@ const name_characters = ascii_set_where(c => c is 'a'..='z' | 'A'..='Z' | '0'..=
 
 // A page that the text asks for, or a blank if it has no number. Its tray and its sides are none
 // until some part around it chooses them.
-pub data Wanted { number: Int?, tray: Frozen<Tray>? = none, sides: Sides? = none }
+pub data WantedPage { number: Int?, tray: Frozen<Tray>? = none, sides: Sides? = none }
+pub type Wanted = page(WantedPage) | edge(Edge)
 
-// The pages that have been read, and the text that follows them.
+// The pages and edges of sets that have been read, and the text that follows them.
 pub spec data Reading { pages: [Wanted], rest: [u8] }
 
 // The pages that a whole expression asks for, or none if it has a mistake.
-pub spec fn meaning(text: [u8], page_count: PageNumber, trays: Trays) -> [Page]? {
+pub spec fn meaning(text: [u8], page_count: PageNumber, trays: Trays) -> [Item]? {
   whole = try list(text, page_count, trays)
   if skip_spaces(whole.rest).is_empty() {
     with_defaults(trays.default, :duplex, whole.pages)
@@ -32,12 +34,16 @@ pub spec fn meaning(text: [u8], page_count: PageNumber, trays: Trays) -> [Page]?
   }
 }
 
-pub spec fn with_defaults(tray: Frozen<Tray>, sides: Sides, pages: [Wanted]) -> [Page] {
-  pages.map(page => Page {
-    number: page.number,
-    tray: page.tray else tray,
-    sides: page.sides else sides,
-  })
+pub spec fn with_defaults(tray: Frozen<Tray>, sides: Sides, pages: [Wanted]) -> [Item] {
+  pages.map(wanted => with_default(tray, sides, wanted))
+}
+
+pub spec fn with_default(tray: Frozen<Tray>, sides: Sides, wanted: Wanted) -> Item {
+  match wanted {
+    :page(page) =>
+      :page(Page { number: page.number, tray: page.tray else tray, sides: page.sides else sides })
+    :edge(edge) => :edge(edge)
+  }
 }
 
 pub spec fn list(text: [u8], page_count: PageNumber, trays: Trays) -> Reading? {
@@ -57,6 +63,10 @@ pub spec fn list_part(text: [u8], page_count: PageNumber, trays: Trays) -> Readi
   if after("(", text) is some(inside) {
     group = try list(inside, page_count, trays)
     suffixes(group.pages, try after(")", group.rest), trays, has_tray: false, has_sides: false)
+  } else if after("[", text) is some(inside) {
+    set = try list(inside, page_count, trays)
+    pages = [Wanted.edge(:set_start)] + set.pages + [Wanted.edge(:set_end)]
+    suffixes(pages, try after("]", set.rest), trays, has_tray: false, has_sides: false)
   } else {
     plain = try range_or_blank(text, page_count)
     suffixes(plain.pages, plain.rest, trays, has_tray: false, has_sides: false)
@@ -71,7 +81,7 @@ pub spec fn range_or_blank(text: [u8], page_count: PageNumber) -> Reading? {
   (spelled, after_word) = word(letters, text)
   if spelled == "blank" {
     if after("-", after_word) is not none { return none }
-    return Reading { pages: [Wanted { number: none }], rest: skip_spaces(after_word) }
+    return Reading { pages: [:page(WantedPage { number: none })], rest: skip_spaces(after_word) }
   }
 
   (first, after_first) = try page(text, page_count)
@@ -85,7 +95,7 @@ pub spec fn range_or_blank(text: [u8], page_count: PageNumber) -> Reading? {
 pub spec fn span(first: PageNumber, last: PageNumber) -> [Wanted] {
   decreases (last - first).abs()
 
-  start = [Wanted { number: first }]
+  start = [Wanted.page(WantedPage { number: first })]
   if first == last { return start }
   start + span(if first < last { first + 1 } else { first - 1 }, last)
 }
@@ -123,11 +133,19 @@ pub spec fn repeated(pages: [Wanted], count: Int) -> [Wanted] {
 
 // A page that already has a tray keeps it, so the innermost one wins.
 pub spec fn choosing_tray(chosen: Frozen<Tray>, pages: [Wanted]) -> [Wanted] {
-  pages.map(page => Wanted { ..page, tray: page.tray else chosen })
+  pages.map(wanted => if wanted is :page(page) {
+    :page(WantedPage { ..page, tray: page.tray else chosen })
+  } else {
+    wanted
+  })
 }
 
 pub spec fn choosing_sides(chosen: Sides, pages: [Wanted]) -> [Wanted] {
-  pages.map(page => Wanted { ..page, sides: page.sides else chosen })
+  pages.map(wanted => if wanted is :page(page) {
+    :page(WantedPage { ..page, sides: page.sides else chosen })
+  } else {
+    wanted
+  })
 }
 
 pub spec fn skip_spaces(text: [u8]) -> [u8] { text[text.skip(0, spaces)..] }
@@ -220,5 +238,12 @@ pub proof fn a_closing_parenthesis_is_nothing_else(text: [u8]) {
   about after(")", text)
   claim if after(")", text) is not none {
     after(",", text) is none and not skip_spaces(text).is_empty()
+  }
+}
+
+pub proof fn a_closing_bracket_is_nothing_else(text: [u8]) {
+  about after("]", text)
+  claim if after("]", text) is not none {
+    after(",", text) is none and after(")", text) is none and not skip_spaces(text).is_empty()
   }
 }

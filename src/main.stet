@@ -3,7 +3,7 @@
 // Checks the tray file and the whole expression, and only then prints the plan.
 import cli
 import io
-import ./duplex { Sheet, Sheets }
+import ./duplex { Laid, Sheet, Sheets }
 import ./expression
 import ./grammar
 import ./report
@@ -12,8 +12,9 @@ import ./trays { Trays }
 
 // Plans a two-sided print job, sheet by sheet. An expression such as '1@card, 2-10, (20-15,
 // last)*2' lists pages and ranges. The part blank takes up one side and prints nothing. (...)
-// groups parts. After a part, *N repeats it, @TRAY chooses its tray, /simplex gives each of its
-// pages a sheet to itself, and /duplex lets them share one, as they do by default.
+// groups parts, and [...] makes them a set, which shares no sheet with anything else, as in
+// '[1-3]*25'. After a part, *N repeats it, @TRAY chooses its tray, /simplex gives each of its pages
+// a sheet to itself, and /duplex lets them share one, as they do by default.
 data Options {
   expression: Text,        // the pages to print, in order
   page_count: PageNumber,  // how many pages the document has
@@ -40,7 +41,7 @@ fn write_line(line: Str, add: fn([u8]) fails io.Error) { add(line) }
 
 fn write_plan(take sheets: Sheets, columns: report.Columns, add: fn([u8]) fails io.Error) {
   // The lines are the heading, and then a row for each sheet in turn, numbered from 1.
-  spec plan = (old sheets).remaining()
+  spec plan = sheets_in((old sheets).remaining())
   claim before write_line(line, _) {
     if write_line.calls.size == 0 {
       line == columns.heading()
@@ -54,12 +55,17 @@ fn write_plan(take sheets: Sheets, columns: report.Columns, add: fn([u8]) fails 
 
   write_line(columns.heading(), add)
   var number = 0
-  while sheets.next() is some(sheet) {
-    invariant 0 <= number <= plan.size and sheets.remaining() == plan[number..]
+  while sheets.next() is some(laid) {
+    invariant 0 <= number <= plan.size and sheets_in(sheets.remaining()) == plan[number..]
 
+    :sheet(sheet) = laid else continue
     number += 1
     write_line(columns.sheet_row(number, sheet), add)
   }
+}
+
+spec fn sheets_in(all: [Laid]) -> [Sheet] {
+  all.flat_map(laid => if laid is :sheet(sheet) { [sheet] } else { [] })
 }
 
 fn print_plan(take sheets: Sheets, columns: report.Columns) {
@@ -67,7 +73,7 @@ fn print_plan(take sheets: Sheets, columns: report.Columns) {
 }
 
 // Whether `sheets` is the plan that a command line and a tray file's bytes ask for.
-spec fn is_plan_for(options: Options, tray_bytes: [u8], loaded: Trays, sheets: [Sheet]) -> Bool {
+spec fn is_plan_for(options: Options, tray_bytes: [u8], loaded: Trays, sheets: [Laid]) -> Bool {
   tray_text = tray_bytes.utf8() else return false
   pages = grammar.meaning(options.expression, options.page_count, loaded) else return false
   trays.lists(tray_text.lines(), loaded.listed()) and sheets == duplex.layout(pages)
@@ -86,7 +92,7 @@ fn main() -> u8 {
         any trays.parse(_) returned loaded {
           path == options.tray_file.path()
             and is_plan_for(options, tray_bytes, loaded, sheets.remaining())
-            and can_be_printed(sheets.remaining(), options.page_count, loaded)
+            and can_be_printed(sheets_in(sheets.remaining()), options.page_count, loaded)
         }
       }
     }

@@ -97,6 +97,16 @@ test "a simplex page has a sheet to itself, and /duplex adds no boundary" with s
   })
 }
 
+test "a bracket of the wrong kind is pointed at" with scenarios {
+  with_tool(() => {
+    expect shop_plan("[1-2]*2, [3, 4)", 5) == refused(1, """
+      expected ] to close the set
+        [1-2]*2, [3, 4)
+                      ^
+      """)
+  })
+}
+
 test "the language's words may be the names of trays" with scenarios {
   with_tool(() => {
     write_file("trays", "blank = A4\nsimplex = A4\nduplex = A4\n")
@@ -159,7 +169,7 @@ test "a tray file in another encoding is a mistake on a line" with scenarios {
 }
 
 test "the caret is under the mistake, whatever is around it" with scenarios {
-  no_page = "expected a page number, last, blank or ("
+  no_page = "expected a page number, last, blank, ( or ["
   with_tool(() => {
     expect plan("") == refused(1, "{no_page}\n  \n  ^")
     expect plan("1,") == refused(1, "{no_page}\n  1,\n    ^")
@@ -178,7 +188,7 @@ test "a mistake in one of several lines that look alike is given its line" with 
 test "an invisible character in an expression is shown above the caret" with scenarios {
   with_tool(() => {
     expect plan("1,\u{200b}2")
-      == refused(1, "expected a page number, last, blank or (\n  1,\u{fffd}2\n    ^")
+      == refused(1, "expected a page number, last, blank, ( or [\n  1,\u{fffd}2\n    ^")
   })
 }
 
@@ -191,7 +201,7 @@ test "a wrong command line or an unreadable file exits with 2" with scenarios {
     }
 
     help = run_command("--help").stdout
-    for form in ["@TRAY", "blank", "/simplex", "/duplex"] { expect help.contains(form) }
+    for form in ["@TRAY", "[...]", "blank", "/simplex", "/duplex"] { expect help.contains(form) }
   })
 }
 
@@ -206,7 +216,7 @@ test "a reader that goes away ends the tool with 141" with scenarios {
 // Replaces one character of a valid expression, or cuts the expression off there.
 test "a damaged expression gets a whole plan or a caret" (position: u8, typed: Char?)
     with scenarios {
-  valid = "1@card, (2-last,\n(3)*2@lower)*2"
+  valid = "1@card, (2-last,\n(3)*2@lower)*2, [blank, [4]/duplex]/simplex"
   at = Int(position) % valid.size
   damaged = if typed is some(c) { "{valid[..at]}{c}{valid[at + 1..]}" } else { "{valid[..at]}" }
   with_tool(() => {
@@ -281,6 +291,7 @@ type Job =
   | range(Number, Number)
   | blank
   | both(Job, Job)
+  | set(Job)
   | repeat(Job, Copies)
   | from_tray(Job, Source)
   | with_sides(Job, is_simplex: Bool)
@@ -291,6 +302,7 @@ fn Job.written(self) -> Text {
     :range(from, to) => "{from}-{to}"
     :blank => "blank"
     :both(first, second) => "{first.written()}, {second.written()}"
+    :set(part) => "[{part.written()}]"
     :repeat(part, copies) => "{part.grouped()}*{copies}"
     :from_tray(part, source) => "{part.grouped()}@{source.name}"
     :with_sides(part, is_simplex) =>
@@ -299,13 +311,14 @@ fn Job.written(self) -> Text {
 }
 
 fn Job.grouped(self) -> Text {
-  if self is :page(_) | :range(_, _) | :blank { @written() } else { "({@written()})" }
+  if self is :page(_) | :range(_, _) | :blank | :set(_) { @written() } else { "({@written()})" }
 }
 
-// A page or a blank. Its choices are none until some part around it makes them.
-data Side { text: Text, source: Source? = none, is_simplex: Bool? = none }
+// A page or a blank. Its choices are none until some part around it makes them. `sets` names
+// each set that it's in, from the outermost, by the way to that set from the top of the job.
+data Side { text: Text, sets: List<Text> = [], source: Source? = none, is_simplex: Bool? = none }
 
-fn Job.sides(self) -> List<Side> {
+fn Job.sides(self, way: Str = "") -> List<Side> {
   match self {
     :page(number) => [Side { text: "{number}" }]
     :blank => [Side { text: "blank" }]
@@ -314,23 +327,25 @@ fn Job.sides(self) -> List<Side> {
       for number in min(from, to)..=max(from, to) { sides.push(Side { text: "{number}" }) }
       if from <= to { sides } else { sides.reversed() }
     }
-    :both(first, second) => first.sides() + second.sides()
-    :repeat(part, copies) => part.sides().repeat(copies)
+    :both(first, second) => first.sides("{way}<") + second.sides("{way}>")
+    :set(part) => part.sides("{way}[").map(side => Side { ..side, sets: ["{way}"] + side.sets })
+    :repeat(part, copies) =>
+      List.filled_by(copies, at => part.sides("{way}{at}")).flat_map(one => one)
     :from_tray(part, source) =>
-      part.sides().map(side => Side { ..side, source: side.source else source })
+      part.sides(way).map(side => Side { ..side, source: side.source else source })
     :with_sides(part, is_simplex) =>
-      part.sides().map(side => Side { ..side, is_simplex: side.is_simplex else is_simplex })
+      part.sides(way).map(side => Side { ..side, is_simplex: side.is_simplex else is_simplex })
   }
 }
 
 fn Printer.source(self, side: Side) -> Source { side.source else @default }
 
-// Each run of duplex sides on one paper is cut into pairs.
+// Each run of duplex sides on one paper and in the same sets is cut into pairs.
 fn expected_rows(job: Job, printer: Printer) -> List<Text> {
   sides = job.sides()
   var rows: List<Text> = ["Sheet Tray Front Back Paper"]
   for run in sides.chunks_by(
-    side => (printer.load(printer.source(side)).stock, side.is_simplex == true)
+    side => (printer.load(printer.source(side)).stock, side.is_simplex == true, side.sets)
   ) {
     for pair in run.chunks(if run[0].is_simplex == true { 1 } else { 2 }) {
       source = printer.source(pair[0])
@@ -401,9 +416,12 @@ table Slip     | text: Str          | caret: Int | message: Str {
   no_comma     | "3 4"              | 2          | "expected a comma, *TIMES, @TRAY, /simplex, /duplex or )"
   second_sides | "3/duplex /duplex" | 9          | "this part is already simplex or duplex"
   other_sides  | "3/ both"          | 3          | "expected simplex or duplex after the /"
+  empty_set    | "[ ]"              | 2          | "expected a page number, last, blank, ( or ["
+  wrong_kind   | "[3 )"             | 3          | "expected ] to close the set"
+  stray_end    | "3]"               | 1          | "expected ) to close the group"
   blank_from   | "blank -3"         | 0          | "blank can't be an end of a range"
   blank_to     | "3- blank"         | 3          | "blank can't be an end of a range"
-  empty_part   | "3, ,4"            | 3          | "expected a page number, last, blank or ("
+  empty_part   | "3, ,4"            | 3          | "expected a page number, last, blank, ( or ["
 }
 
 test "a mistake amid valid parts is pointed at" (earlier: Job, later: Job, is_on_new_line: Bool)

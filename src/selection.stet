@@ -4,10 +4,13 @@ import ./trays { Tray, Trays }
 pub type PageNumber = Int where it >= 1
 pub type Times = Int where it >= 1
 pub type Sides = simplex | duplex
+pub type Edge = set_start | set_end
 
+// A set is a sequence whose first and last parts are its edges.
 pub type Selection =
   | range(first: PageNumber, last: PageNumber)
   | blank
+  | edge(Edge)
   | sequence(List<Frozen<Selection>>)
   | repeat(Frozen<Selection>, Times)
   | from_tray(Frozen<Selection>, Frozen<Tray>)
@@ -19,13 +22,19 @@ pub data Choices { tray: Frozen<Tray>, sides: Sides = :duplex }
 // A page of the document, or a `blank` if it has no number, and what was chosen for it.
 pub data Page { number: Int?, tray: Frozen<Tray>, sides: Sides }
 
-pub fn Choices.page(self, number: Int?) -> Page { Page { number, tray: @tray, sides: @sides } }
+// A job comes to a list of these.
+pub type Item = page(Page) | edge(Edge)
+
+pub fn Choices.page(self, number: Int?) -> Item {
+  :page(Page { number, tray: @tray, sides: @sides })
+}
 
 // The meaning of a selection, given the choices of the parts around it.
-pub spec fn requested(selection: Selection, around: Choices) -> [Page] {
+pub spec fn requested(selection: Selection, around: Choices) -> [Item] {
   match selection {
     :range(first, last) => counted(first, last, around)
     :blank => [around.page(none)]
+    :edge(edge) => [:edge(edge)]
     :sequence(parts) => parts.flat_map(part => requested(part.value, around))
     :repeat(part, times) => copies(requested(part.value, around), times)
     :from_tray(part, tray) => requested(part.value, Choices { ..around, tray })
@@ -33,11 +42,11 @@ pub spec fn requested(selection: Selection, around: Choices) -> [Page] {
   }
 }
 
-pub spec fn counted(first: PageNumber, last: PageNumber, around: Choices) -> [Page] {
+pub spec fn counted(first: PageNumber, last: PageNumber, around: Choices) -> [Item] {
   decreases (last - first).abs()
   claim result.size == (last - first).abs() + 1
-  claim every at, page in result {
-    page == around.page(if first <= last { first + at } else { first - at })
+  claim every at, item in result {
+    item == around.page(if first <= last { first + at } else { first - at })
   }
 
   start = [around.page(first)]
@@ -45,15 +54,15 @@ pub spec fn counted(first: PageNumber, last: PageNumber, around: Choices) -> [Pa
   start + counted(if first < last { first + 1 } else { first - 1 }, last, around)
 }
 
-pub spec fn copies(pages: [Page], times: Int) -> [Page] {
-  if times <= 0 { [] } else { pages + copies(pages, times - 1) }
+pub spec fn copies(items: [Item], times: Int) -> [Item] {
+  if times <= 0 { [] } else { items + copies(items, times - 1) }
 }
 
 // Whether a selection names only pages that the document has, and trays that the file lists.
 pub spec fn is_within(selection: Selection, page_count: Int, trays: Trays) -> Bool {
   match selection {
     :range(first, last) => first <= page_count and last <= page_count
-    :blank => true
+    :blank | :edge(_) => true
     :sequence(parts) => every part in parts { is_within(part.value, page_count, trays) }
     :repeat(part, _) | :with_sides(part, _) => is_within(part.value, page_count, trays)
     :from_tray(part, tray) => trays.listed().has(tray) and is_within(part.value, page_count, trays)
@@ -67,15 +76,17 @@ pub proof fn requests_only_real_pages_and_trays(
   trays: Trays,
 ) {
   require is_within(selection, page_count, trays), trays.listed().has(around.tray)
-  claim every page in requested(selection, around) { can_be_printed(page, page_count, trays) }
+  claim every item in requested(selection, around) {
+    if item is :page(page) { can_be_printed(page, page_count, trays) }
+  }
 }
 
 pub spec fn can_be_printed(page: Page, page_count: Int, trays: Trays) -> Bool {
   trays.listed().has(page.tray) and if page.number is some(number) { 1 <= number <= page_count }
 }
 
-// Yields a selection's pages one at a time, so that a long job takes no more memory than a short
-// one. What comes next is at the end of `stack`.
+// Yields a selection's pages and the edges of its sets one at a time, so that a long job takes no
+// more memory than a short one. What comes next is at the end of `stack`.
 pub type Pages { stack: List<Pending> }
 
 data Pending { selection: Frozen<Selection>, around: Choices }
@@ -88,21 +99,21 @@ pub fn Pages.new(take selection: Selection, default_tray: Frozen<Tray>) -> Pages
   }
 }
 
-pub spec fn Pages.remaining(self) -> [Page] { stacked(@stack) }
+pub spec fn Pages.remaining(self) -> [Item] { stacked(@stack) }
 
-spec fn stacked(stack: [Pending]) -> [Page] {
+spec fn stacked(stack: [Pending]) -> [Item] {
   top = stack.last() else return []
   requested(top.selection.value, top.around) + stacked(stack[..stack.size - 1])
 }
 
-// Bounds the steps that can come before the next page.
+// Bounds the steps that can come before the next item.
 spec fn Pages.work(self) -> Int { @stack.sum(pending => work_in(pending.selection.value)) }
 
 spec fn work_in(selection: Selection) -> Int {
   claim result >= 1
 
   1 + match selection {
-    :range(_, _) | :blank => 0
+    :range(_, _) | :blank | :edge(_) => 0
     :sequence(parts) => parts.sum(part => work_in(part.value))
     :repeat(part, times) => times * (1 + work_in(part.value))
     :from_tray(part, _) | :with_sides(part, _) => work_in(part.value)
@@ -110,9 +121,9 @@ spec fn work_in(selection: Selection) -> Int {
 }
 
 pub Pages is Iterator {
-  fn next(edit self) -> Page? {
+  fn next(edit self) -> Item? {
     claim match result {
-      some(page) => (old self).remaining() == [page] + @remaining()
+      some(item) => (old self).remaining() == [item] + @remaining()
       none => (old self).remaining().is_empty() and @remaining().is_empty()
     }
 
@@ -134,6 +145,7 @@ pub Pages is Iterator {
           return around.page(first)
         }
         :blank => return around.page(none)
+        :edge(edge) => return :edge(edge)
         :sequence(parts) => @put_all_next(parts, around)
         :repeat(part, times) => {
           if times > 1 { @put_next(Frozen.of(:repeat(part, times - 1)), around) }

@@ -4,11 +4,13 @@ fn range(first: PageNumber, last: PageNumber) -> Frozen<Selection> {
   Frozen.of(:range(first, last))
 }
 
+fn pages(selection: Selection) -> List<Page> {
+  Pages(selection, tray("a")).filter_map(item => if item is :page(page) { page } else { none })
+}
+
 // Shows each page as its tray and its number, or _ for a blank. The default tray is a.
 fn shown(selection: Selection) -> Text {
-  Pages(selection, tray("a"))
-    .map(page => "{page.tray.name}{page.number.map(n => "{n}") else "_"}")
-    .join(" ")
+  pages(selection).map(page => "{page.tray.name}{page.number.map(n => "{n}") else "_"}").join(" ")
 }
 
 expect shown(:range(3, 3)) == "a3"
@@ -27,6 +29,7 @@ test "the innermost tray wins, and only for its own part" {
 
 test "the largest numbers don't overflow, and a job needn't fit in memory" {
   most = Int.max_value()
-  expect Pages(:range(most - 1, most), tray("a")).map(page => page.number) == [most - 1, most]
-  expect Pages(:repeat(range(most, 1), most), tray("a")).get(2)?.number == most - 2
+  expect pages(:range(most - 1, most)).map(page => page.number) == [most - 1, most]
+  expect Pages(:repeat(range(most, 1), most), tray("a")).get(2) is some(:page(third))
+    and third.number == most - 2
 }

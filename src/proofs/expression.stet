@@ -5,7 +5,8 @@ part of expression
 spec fn wanted(selection: Selection) -> [Wanted] {
   match selection {
     :range(first, last) => grammar.span(first, last)
-    :blank => [Wanted { number: none }]
+    :blank => [:page(WantedPage { number: none })]
+    :edge(edge) => [:edge(edge)]
     :sequence(parts) => parts.flat_map(part => wanted(part.value))
     :repeat(part, times) => grammar.repeated(wanted(part.value), times)
     :from_tray(part, chosen) => grammar.choosing_tray(chosen, wanted(part.value))
@@ -23,7 +24,7 @@ proof fn wanted_is_requested(selection: Selection, around: Choices) {
 
   match selection {
     :range(first, last) => span_is_counted(first, last, around)
-    :blank => {}
+    :blank | :edge(_) => {}
     :sequence(parts) => {
       prove every part in parts {
         grammar.with_defaults(around.tray, around.sides, wanted(part.value))
@@ -74,7 +75,7 @@ spec fn before_part(
   text: [u8],
   page_count: PageNumber,
   trays: Trays,
-) -> [Page]? {
+) -> [Item]? {
   decreases (open.size, 2)
 
   others = try grammar.list(text, page_count, trays)
@@ -87,7 +88,7 @@ spec fn after_part(
   text: [u8],
   page_count: PageNumber,
   trays: Trays,
-) -> [Page]? {
+) -> [Item]? {
   decreases (open.size, 3)
 
   if grammar.after(",", text) is some(rest) {
@@ -103,11 +104,15 @@ spec fn after_list(
   text: [u8],
   page_count: PageNumber,
   trays: Trays,
-) -> [Page]? {
+) -> [Item]? {
   decreases (open.size, 1)
 
   if grammar.after(")", text) is some(rest) {
-    return after_close(open, done, rest, page_count, trays)
+    return after_close(open, :group, done, rest, page_count, trays)
+  }
+
+  if grammar.after("]", text) is some(rest) {
+    return after_close(open, :set, done, rest, page_count, trays)
   }
 
   if open.is_empty() and grammar.skip_spaces(text).is_empty() {
@@ -119,15 +124,19 @@ spec fn after_list(
 
 spec fn after_close(
   open: [OpenGroup],
+  bracket: Bracket,
   done: [Wanted],
   text: [u8],
   page_count: PageNumber,
   trays: Trays,
-) -> [Page]? {
+) -> [Item]? {
   decreases (open.size, 0)
 
   group = try open.last()
-  closed = try grammar.suffixes(done, text, trays, has_tray: false, has_sides: false)
+  if group.bracket != bracket { return none }
+
+  whole = if bracket is :set { done + [Wanted.edge(:set_end)] } else { done }
+  closed = try grammar.suffixes(whole, text, trays, has_tray: false, has_sides: false)
   after_part(
     open[..open.size - 1],
     all_wanted(group.outer_parts) + closed.pages,
