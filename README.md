@@ -39,6 +39,19 @@ Put the expression in quotes, since `*`, parentheses and brackets mean something
 | `[1-3]`, `[blank, last]@card` | a set: a group that starts on a new sheet, as does whatever follows it |
 | `[1-3]*2`, `[(1-3)*2]` | two sets, and one set. Sets and groups nest in each other |
 
+## Sets in the plan
+If the expression has a set, the plan shows where to split the stack. Its Set column numbers the
+outermost sets from 1, and has `-` for a sheet outside every set.
+
+    $ tmp/sheetplan '([1-3], blank@card/simplex)*2' --pages 3 --trays trays.txt
+    Sheet    Set  Tray   Front   Back  Paper
+        1      1  upper      1      2  A4 plain
+        2      1  upper      3  blank  A4 plain
+        3      -  card   blank  blank  A4 card stock
+        4      2  upper      1      2  A4 plain
+        5      2  upper      3  blank  A4 plain
+        6      -  card   blank  blank  A4 card stock
+
 ## The tray file
 Each line is `NAME = PAPER`, and **the first tray is the default**. A name is made of A to Z, digits,
 `_` and `-`, in either case. Two trays hold the same paper if its name is the same, apart from case,

@@ -27,18 +27,23 @@ table Bracket | opening: Str | closing: Str {
 // A group or a set that's still to be closed: where it opens, and the parts of the list around it.
 data OpenGroup { bracket: Bracket, start: Size, outer_parts: List<Frozen<Selection>> }
 
+pub data Parsed { selection: Selection, has_set: Bool }
+
 // Open groups are kept in a list and not on the call stack, so they can nest to any depth.
-pub fn parse(text: Str, page_count: PageNumber, trays: Trays) -> Selection {
+pub fn parse(text: Str, page_count: PageNumber, trays: Trays) -> Parsed {
   claim match grammar.meaning(text, page_count, trays) {
-    some(pages) => succeeds and requested(result, Choices { tray: trays.default }) == pages
+    some(pages) => succeeds
+      and requested(result.selection, Choices { tray: trays.default }) == pages
+      and result.has_set == pages.has(:edge(:set_start))
     none => fails
   }
 
-  claim if succeeds { is_within(result, page_count, trays) }
+  claim if succeeds { is_within(result.selection, page_count, trays) }
   claim terminates
   claim never panics
 
   var input = scan.new(text), open = List<OpenGroup>(), parts = List<Frozen<Selection>>()
+  var has_set = false
   loop {
     invariant all_within(parts, open, page_count, trays)
     invariant before_part(open, all_wanted(parts), input.rest, page_count, trays)
@@ -54,7 +59,11 @@ pub fn parse(text: Str, page_count: PageNumber, trays: Trays) -> Selection {
         outer_parts: replace(edit parts, []),
       })
 
-      if bracket is :set { parts.push(Frozen.of(:edge(:set_start))) }
+      if bracket is :set {
+        parts.push(Frozen.of(:edge(:set_start)))
+        has_set = true
+      }
+
       continue
     }
 
@@ -100,7 +109,7 @@ pub fn parse(text: Str, page_count: PageNumber, trays: Trays) -> Selection {
   }
 
   proof wanted_is_requested(:sequence(parts), Choices { tray: trays.default })
-  :sequence(parts)
+  Parsed { selection: :sequence(parts), has_set }
 }
 
 spec fn all_within(

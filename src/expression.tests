@@ -11,7 +11,7 @@ fn label(page: Page) -> Text {
 fn shown(text: Str, page_count: PageNumber = 20) -> Text {
   loaded = trays.parse("a = plain\nb = plain\nc = card") catch e { panic("{e}") }
   parsed = parse(text, page_count, loaded) catch e { return "{e.column}: {e.message}" }
-  labels = Pages(parsed, loaded.default).map(item => match item {
+  labels = Pages(parsed.selection, loaded.default).map(item => match item {
     :page(page) => label(page)
     :edge(:set_start) => "["
     :edge(:set_end) => "]"

@@ -3,10 +3,11 @@
 // Checks the tray file and the whole expression, and only then prints the plan.
 import cli
 import io
-import ./duplex { Laid, Sheet, Sheets }
+import ./duplex { Sheet, Sheets }
 import ./expression
 import ./grammar
 import ./report
+import ./sets { Rows, numbered }
 import ./selection { Choices, PageNumber, Pages }
 import ./trays { Trays }
 
@@ -39,15 +40,15 @@ fn Failure.report(self, message: Str) -> u8 {
 // A claim can't name the calls of `add`, so they all go through this. Only tests check that.
 fn write_line(line: Str, add: fn([u8]) fails io.Error) { add(line) }
 
-fn write_plan(take sheets: Sheets, columns: report.Columns, add: fn([u8]) fails io.Error) {
+fn write_plan(take rows: Rows, columns: report.Columns, add: fn([u8]) fails io.Error) {
   // The lines are the heading, and then a row for each sheet in turn, numbered from 1.
-  spec plan = sheets_in((old sheets).remaining())
+  spec plan = (old rows).remaining()
   claim before write_line(line, _) {
     if write_line.calls.size == 0 {
       line == columns.heading()
     } else {
-      plan.get(write_line.calls.size - 1) is some(sheet)
-        and line == columns.sheet_row(write_line.calls.size, sheet)
+      plan.get(write_line.calls.size - 1) is some((sheet, set))
+        and line == columns.sheet_row(write_line.calls.size, set, sheet)
     }
   }
 
@@ -55,44 +56,47 @@ fn write_plan(take sheets: Sheets, columns: report.Columns, add: fn([u8]) fails 
 
   write_line(columns.heading(), add)
   var number = 0
-  while sheets.next() is some(laid) {
-    invariant 0 <= number <= plan.size and sheets_in(sheets.remaining()) == plan[number..]
+  while rows.next() is some((sheet, set)) {
+    invariant 0 <= number <= plan.size and rows.remaining() == plan[number..]
 
-    :sheet(sheet) = laid else continue
     number += 1
-    write_line(columns.sheet_row(number, sheet), add)
+    write_line(columns.sheet_row(number, set, sheet), add)
   }
 }
 
-spec fn sheets_in(all: [Laid]) -> [Sheet] {
-  all.flat_map(laid => if laid is :sheet(sheet) { [sheet] } else { [] })
+fn print_plan(take rows: Rows, columns: report.Columns) {
+  io.with_stdout(add => write_plan(rows, columns, add))
 }
 
-fn print_plan(take sheets: Sheets, columns: report.Columns) {
-  io.with_stdout(add => write_plan(sheets, columns, add))
-}
-
-// Whether `sheets` is the plan that a command line and a tray file's bytes ask for.
-spec fn is_plan_for(options: Options, tray_bytes: [u8], loaded: Trays, sheets: [Laid]) -> Bool {
+// Whether these are the rows and columns that a command line and a tray file's bytes ask for.
+spec fn is_plan_for(
+  options: Options,
+  tray_bytes: [u8],
+  loaded: Trays,
+  plan: [(Sheet, Int?)],
+  columns: report.Columns,
+) -> Bool {
   tray_text = tray_bytes.utf8() else return false
   pages = grammar.meaning(options.expression, options.page_count, loaded) else return false
-  trays.lists(tray_text.lines(), loaded.listed()) and sheets == duplex.layout(pages)
+  trays.lists(tray_text.lines(), loaded.listed())
+    and plan == numbered(duplex.layout(pages), depth: 0, begun: 0)
+    and columns.has_set == pages.has(:edge(:set_start))
 }
 
-spec fn can_be_printed(sheets: [Sheet], page_count: Int, loaded: Trays) -> Bool {
-  every page in sheets.flat_map(sheet => duplex.sides(sheet)) {
+spec fn can_be_printed(plan: [(Sheet, Int?)], page_count: Int, loaded: Trays) -> Bool {
+  every page in plan.flat_map(row => duplex.sides(row.0)) {
     selection.can_be_printed(page, page_count, loaded)
   }
 }
 
 fn main() -> u8 {
-  claim before write_plan(sheets, _, _) {
+  claim before write_plan(rows, columns, _) {
     any cli.read<Options>(_, _, _, _, _) returned options {
       any io.read(path, _) returned tray_bytes {
         any trays.parse(_) returned loaded {
           path == options.tray_file.path()
-            and is_plan_for(options, tray_bytes, loaded, sheets.remaining())
-            and can_be_printed(sheets_in(sheets.remaining()), options.page_count, loaded)
+            and is_plan_for(options, tray_bytes, loaded, rows.remaining(), columns)
+            and can_be_printed(rows.remaining(), options.page_count, loaded)
         }
       }
     }
@@ -130,10 +134,12 @@ fn main() -> u8 {
   }
 
   spec defaults = Choices { tray: loaded.default }
-  proof selection.requests_only_real_pages_and_trays(wanted, defaults, options.page_count, loaded)
-  proof duplex.keeps_every_page_in_order(selection.requested(wanted, defaults))
-  sheets = Sheets(Pages(wanted, loaded.default))
-  print_plan(sheets, report.Columns(options.page_count, loaded)) catch e {
+  proof selection.requests_only_real_pages_and_trays(
+    wanted.selection, defaults, options.page_count, loaded,
+  )
+  proof duplex.keeps_every_page_in_order(selection.requested(wanted.selection, defaults))
+  rows = Rows(Sheets(Pages(wanted.selection, loaded.default)))
+  print_plan(rows, report.Columns(options.page_count, loaded, wanted.has_set)) catch e {
     return Failure.lost_output.report("the plan is incomplete: {e.unquoted()}")
   }
 

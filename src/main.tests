@@ -97,6 +97,63 @@ test "a simplex page has a sheet to itself, and /duplex adds no boundary" with s
   })
 }
 
+test "each copy of a set has its own sheets and number" with scenarios {
+  with_tool(() => {
+    job = "[1@card, 2-4, last@card]*2"
+    expect shop_plan(job, 5) == printed("""
+      Sheet    Set  Tray   Front   Back  Paper
+          1      1  card       1  blank  A4 card
+          2      1  upper      2      3  A4 plain
+          3      1  upper      4  blank  A4 plain
+          4      1  card       5  blank  A4 card
+          5      2  card       1  blank  A4 card
+          6      2  upper      2      3  A4 plain
+          7      2  upper      4  blank  A4 plain
+          8      2  card       5  blank  A4 card
+      """)
+  })
+}
+
+test "only outermost sets are numbered, and edges that meet add no sheet" with scenarios {
+  with_tool(() => {
+    job = "1, [2, [3-5]*2, 6], 7, 8, [[(1, 2@lower, 3)*2]], [9]@lower"
+    expect shop_plan(job, 9) == printed("""
+      Sheet    Set  Tray   Front   Back  Paper
+          1      -  upper      1  blank  A4 plain
+          2      1  upper      2  blank  A4 plain
+          3      1  upper      3      4  A4 plain
+          4      1  upper      5  blank  A4 plain
+          5      1  upper      3      4  A4 plain
+          6      1  upper      5  blank  A4 plain
+          7      1  upper      6  blank  A4 plain
+          8      -  upper      7      8  A4 plain
+          9      2  upper      1      2  A4 plain
+         10      2  upper      3      1  A4 plain
+         11      2  lower      2      3  A4 plain
+         12      3  lower      9  blank  A4 plain
+      """)
+  })
+}
+
+test "booklets with a back cover, and a slip sheet after each" with scenarios {
+  with_tool(() => {
+    job = "([1@card, 2-3/simplex, [blank, last]@card], blank@pink/simplex)*2"
+    expect shop_plan(job, 4) == printed("""
+      Sheet    Set  Tray   Front   Back  Paper
+          1      1  card       1  blank  A4 card
+          2      1  upper      2  blank  A4 plain
+          3      1  upper      3  blank  A4 plain
+          4      1  card   blank      4  A4 card
+          5      -  pink   blank  blank  A4 pink
+          6      2  card       1  blank  A4 card
+          7      2  upper      2  blank  A4 plain
+          8      2  upper      3  blank  A4 plain
+          9      2  card   blank      4  A4 card
+         10      -  pink   blank  blank  A4 pink
+      """)
+  })
+}
+
 test "a bracket of the wrong kind is pointed at" with scenarios {
   with_tool(() => {
     expect shop_plan("[1-2]*2, [3, 4)", 5) == refused(1, """
@@ -343,15 +400,26 @@ fn Printer.source(self, side: Side) -> Source { side.source else @default }
 // Each run of duplex sides on one paper and in the same sets is cut into pairs.
 fn expected_rows(job: Job, printer: Printer) -> List<Text> {
   sides = job.sides()
-  var rows: List<Text> = ["Sheet Tray Front Back Paper"]
+  outermost = Set.of(sides.filter_map(side => side.sets.first())).keys()
+  var rows: List<Text> = [
+    "Sheet{if outermost.is_empty() { "" } else { " Set" }} Tray Front Back Paper",
+  ]
   for run in sides.chunks_by(
     side => (printer.load(printer.source(side)).stock, side.is_simplex == true, side.sets)
   ) {
     for pair in run.chunks(if run[0].is_simplex == true { 1 } else { 2 }) {
       source = printer.source(pair[0])
+      set = if outermost.is_empty() {
+        ""
+      } else if pair[0].sets.first() is some(way) {
+        " {(outermost.find(way) else panic("it's listed")) + 1}"
+      } else {
+        " -"
+      }
+
       back = pair.get(1)?.text else "blank"
       rows.push(
-        "{rows.size} {printer.name(source)} {pair[0].text} {back} {printer.load(source).paper()}"
+        "{rows.size}{set} {printer.name(source)} {pair[0].text} {back} {printer.load(source).paper()}"
       )
     }
   }
@@ -369,6 +437,12 @@ fn expect_model_plan(job: Job, printer: Printer) {
 
 test "the printed plan matches the model" (job: Job, printer: Printer) with scenarios {
   with_tool(() => expect_model_plan(job, printer))
+}
+
+// A generated job is often small, so this makes sure of sets that follow and hold other parts.
+test "the printed plan matches the model, amid sets" (a: Job, b: Job, c: Job, printer: Printer)
+    with scenarios {
+  with_tool(() => expect_model_plan(:repeat(:both(a, :set(:both(b, :set(c)))), 2), printer))
 }
 
 // Generated jobs seldom put two spellings of one paper on a sheet, so this tries every pair.

@@ -6,19 +6,27 @@ import ./trays { Trays }
 
 // The widths of the plan's columns. Sheets are printed as they're planned, so the widths come from
 // the largest page number and the longest tray name that could appear.
-pub type Columns { tray_width: Int, page_width: Int }
+pub type Columns { pub readonly has_set: Bool, tray_width: Int, page_width: Int }
 
-pub fn Columns.new(page_count: Int, trays: Trays) -> Columns {
+pub fn Columns.new(page_count: Int, trays: Trays, has_set: Bool) -> Columns {
   var tray_width = "Tray".size
   for name in trays.names() { tray_width = max(tray_width, name.size) }
-  Columns { tray_width, page_width: max("Front".size, "{page_count}".size) }
+  Columns { has_set, tray_width, page_width: max("Front".size, "{page_count}".size) }
 }
 
-pub fn Columns.heading(self) -> Text { @row("Sheet", "Tray", "Front", "Back", "Paper") }
+pub fn Columns.heading(self) -> Text { @row("Sheet", "Set", "Tray", "Front", "Back", "Paper") }
 
-pub fn Columns.sheet_row(self, number: Int, sheet: Sheet) -> Text {
+pub fn Columns.sheet_row(self, number: Int, set: Int?, sheet: Sheet) -> Text {
   tray = sheet.front.tray
-  @row("{number}", tray.name, cell(sheet.front.number), cell(sheet.back?.number), tray.paper)
+  set_cell = if set is some(set_number) { "{set_number}" } else { "-" }
+  @row(
+    "{number}",
+    set_cell,
+    tray.name,
+    cell(sheet.front.number),
+    cell(sheet.back?.number),
+    tray.paper,
+  )
 }
 
 // A `blank` and a back that's left empty look the same.
@@ -27,9 +35,12 @@ fn cell(page_number: Int?) -> Text {
 }
 
 // The paper is last because it's the only cell that may have spaces in it.
-fn Columns.row(self, sheet: Str, tray: Str, front: Str, back: Str, paper: Str) -> Text {
+fn Columns.row(self, sheet: Str, set: Str, tray: Str, front: Str, back: Str, paper: Str) -> Text {
+  var numbers = sheet.pad_start("Sheet".size)
+  if @has_set { numbers.add("  {set.pad_start("Sheet".size)}") }
+
   sides = "{front.pad_start(@page_width)}  {back.pad_start(@page_width)}"
-  "{sheet.pad_start("Sheet".size)}  {tray.pad_end(@tray_width)}  {sides}  {paper}\n"
+  "{numbers}  {tray.pad_end(@tray_width)}  {sides}  {paper}\n"
 }
 
 // Shows the message, the line of the expression that it's about, and a caret under the mistake.

@@ -31,9 +31,28 @@ expect_last_row "$(repeated '(' 65000)1-2$(repeated ')' 65000)" '1 upper 1 2 pla
 expect_last_row "$(repeated '(' 32000)1$(repeated ',2)' 32000)" '16001 upper 2 blank plain'
 expect_last_row "1$(repeated '*1' 65000)" '1 upper 1 blank plain'
 
+# The same for sets, past set 99,999.
+"$PROGRAM" '([1-2], blank/simplex)*110000' --pages 2 --trays trays > plan
+awk 'BEGIN {
+  print "Sheet    Set  Tray   Front   Back  Paper"
+  for (n = 1; n <= 110000; n++) {
+    printf "%5d  %5d  upper      1      2  plain\n", 2 * n - 1, n
+    printf "%5d      -  upper  blank  blank  plain\n", 2 * n
+  }
+}' | cmp - plan
+
+expect_last_row "$(repeated '[' 65000)1-2$(repeated ']' 65000)*3" '3 3 upper 1 2 plain'
+expect_last_row "$(repeated '[(' 21000)1$(repeated '),2]' 21000)" '21000 1 upper 2 blank plain'
+expect_last_row "$(repeated '[1],' 32000)2" '32001 - upper 2 blank plain'
+expect_last_row "$(repeated '(' 13000)1-2$(repeated ')/simplex' 13000)" '2 upper 2 blank plain'
+
 seq 100000 | sed 's/.*/t& = paper &/' > trays
 expect_last_row '1, 2@t100000' '2 t100000 2 blank paper 100000'
 
 # A job that could never fit in memory starts to print at once.
 "$PROGRAM" '1-last*9223372036854775807' --pages 9223372036854775807 --trays trays | head -n 3 > out
 [ "$(wc -l < out)" -eq 3 ]
+
+# So does one whose first set is that far off, and it has the Set column from the start.
+"$PROGRAM" '1*9223372036854775807, [1]' --pages 1 --trays trays | head -n 1 | grep -q '^Sheet    Set '
+"$PROGRAM" '[1]*9223372036854775807' --pages 1 --trays trays | head -n 3 | grep -q '^    2      2 '
