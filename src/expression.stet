@@ -46,6 +46,7 @@ pub fn parse(text: Str, page_count: PageNumber, trays: Trays) -> Parsed {
   var has_set = false
   loop {
     invariant all_within(parts, open, page_count, trays)
+    invariant has_set == has_read_set(parts, open)
     invariant before_part(open, all_wanted(parts), input.rest, page_count, trays)
       == grammar.meaning(text, page_count, trays)
 
@@ -73,22 +74,13 @@ pub fn parse(text: Str, page_count: PageNumber, trays: Trays) -> Parsed {
     while eat_closing(edit input) is some(bracket) {
       invariant after_part(open, all_wanted(parts), input.rest, page_count, trays)
         == grammar.meaning(text, page_count, trays)
+      invariant has_set == has_read_set(parts, open)
       invariant input.rest.size <= unread
 
       prove after_close(open, bracket, all_wanted(parts), input.rest, page_count, trays)
         == grammar.meaning(text, page_count, trays)
-      group = open.pop() else fail error_in(
-        input,
-        bracket.closing,
-        "this {bracket.closing} closes no {bracket.name}",
-      )
-      if group.bracket != bracket {
-        fail error_in(
-          input,
-          bracket.closing,
-          "expected {group.bracket.closing} to close the {group.bracket.name}",
-        )
-      }
+      group = open.pop() else fail stray_bracket(input, bracket, expected: none)
+      if group.bracket != bracket { fail stray_bracket(input, bracket, expected: group.bracket) }
 
       if bracket is :set { parts.push(Frozen.of(:edge(:set_end))) }
       inner_parts = replace(edit parts, group.outer_parts)
@@ -109,6 +101,10 @@ pub fn parse(text: Str, page_count: PageNumber, trays: Trays) -> Parsed {
   }
 
   proof wanted_is_requested(:sequence(parts), Choices { tray: trays.default })
+  proof starts_a_set_is_requested(:sequence(parts), Choices { tray: trays.default })
+  prove has_set == starts_a_set(:sequence(parts))
+  prove grammar.meaning(text, page_count, trays)
+    == requested(:sequence(parts), Choices { tray: trays.default })
   Parsed { selection: :sequence(parts), has_set }
 }
 
@@ -128,6 +124,8 @@ fn parse_range_or_blank(edit input: Scanner, page_count: PageNumber) -> Selectio
     some(plain) => succeeds and wanted(result) == plain.pages and input.rest == plain.rest
     none => fails
   }
+
+  claim if succeeds { not starts_a_set(result) }
 
   if eat_keyword(edit input, "blank") {
     start = input.offset() - "blank".size
@@ -166,6 +164,7 @@ fn parse_page(edit input: Scanner, page_count: PageNumber) -> PageNumber? {
 
 // Applies the repeats, the tray and the sides that follow a range, a blank, a group or a set.
 fn parse_suffixes(edit input: Scanner, take base: Selection, trays: Trays) -> Frozen<Selection> {
+  claim if succeeds { starts_a_set(result.value) == starts_a_set(old base) }
   claim if succeeds {
     every page_count: Int {
       is_within(result.value, page_count, trays) == is_within(old base, page_count, trays)
@@ -252,6 +251,8 @@ fn parse_sides(edit input: Scanner) -> Sides {
 }
 
 fn eat_opening(edit input: Scanner) -> Bracket? {
+  claim reads_bracket((old input).rest, "(", "[", result, input.rest)
+
   if eat_symbol(edit input, "(") {
     :group
   } else if eat_symbol(edit input, "[") {
@@ -262,6 +263,8 @@ fn eat_opening(edit input: Scanner) -> Bracket? {
 }
 
 fn eat_closing(edit input: Scanner) -> Bracket? {
+  claim reads_bracket((old input).rest, ")", "]", result, input.rest)
+
   if eat_symbol(edit input, ")") {
     :group
   } else if eat_symbol(edit input, "]") {
@@ -298,6 +301,16 @@ fn eat_keyword(edit input: Scanner, keyword: Str) -> Bool {
   if eat_word(edit ahead, letters) != keyword { return false }
   input = ahead
   true
+}
+
+// Points at a closing bracket, which has just been consumed. `expected` is the kind that's open.
+fn stray_bracket(input: Scanner, found: Bracket, expected: Bracket?) -> scan.ParseError {
+  message = match expected {
+    some(open) => "expected {open.closing} to close the {open.name}"
+    none => "this {found.closing} closes no {found.name}"
+  }
+
+  error_in(input, found.closing, message)
 }
 
 // Points at `token`, which has just been consumed.

@@ -7,7 +7,7 @@ import ./duplex { Sheet, Sheets }
 import ./expression
 import ./grammar
 import ./report
-import ./sets { Rows, numbered }
+import ./sets { Rows }
 import ./selection { Choices, PageNumber, Pages }
 import ./trays { Trays }
 
@@ -79,7 +79,7 @@ spec fn is_plan_for(
   tray_text = tray_bytes.utf8() else return false
   pages = grammar.meaning(options.expression, options.page_count, loaded) else return false
   trays.lists(tray_text.lines(), loaded.listed())
-    and plan == numbered(duplex.layout(pages), depth: 0, begun: 0)
+    and plan == sets.numbered(duplex.layout(pages), depth: 0, begun: 0)
     and columns.has_set == pages.has(:edge(:set_start))
 }
 
@@ -137,7 +137,9 @@ fn main() -> u8 {
   proof selection.requests_only_real_pages_and_trays(
     wanted.selection, defaults, options.page_count, loaded,
   )
-  proof duplex.keeps_every_page_in_order(selection.requested(wanted.selection, defaults))
+  spec items = selection.requested(wanted.selection, defaults)
+  proof duplex.keeps_every_page_in_order(items)
+  proof sets.adds_no_page(duplex.layout(items), 0, 0)
   rows = Rows(Sheets(Pages(wanted.selection, loaded.default)))
   print_plan(rows, report.Columns(options.page_count, loaded, wanted.has_set)) catch e {
     return Failure.lost_output.report("the plan is incomplete: {e.unquoted()}")

@@ -9,6 +9,8 @@ import ./trays { Trays }
 pub type Columns { pub readonly has_set: Bool, tray_width: Int, page_width: Int }
 
 pub fn Columns.new(page_count: Int, trays: Trays, has_set: Bool) -> Columns {
+  claim result.has_set == has_set
+
   var tray_width = "Tray".size
   for name in trays.names() { tray_width = max(tray_width, name.size) }
   Columns { has_set, tray_width, page_width: max("Front".size, "{page_count}".size) }

@@ -1,5 +1,5 @@
 // Says which outermost set each sheet belongs to.
-import ./duplex { Laid, Sheet, Sheets }
+import ./duplex { Laid, Sheet, Sheets, contents, sides }
 
 // Yields each sheet with the number of its outermost set, or none if it's outside every set.
 // `depth` counts the sets that are open, and `begun` the outermost sets that have started.
@@ -49,5 +49,20 @@ pub spec fn numbered(laid: [Laid], depth: Int, begun: Int) -> [(Sheet, Int?)] {
       [(sheet, if depth == 0 { none } else { some(begun) })] + numbered(laid[1..], depth, begun)
     :edge(:set_start) => numbered(laid[1..], depth + 1, if depth == 0 { begun + 1 } else { begun })
     :edge(:set_end) => numbered(laid[1..], depth - 1, begun)
+  }
+}
+
+pub spec fn sheets_in(laid: [Laid]) -> [Sheet] {
+  laid.flat_map(one => if one is :sheet(sheet) { [sheet] } else { [] })
+}
+
+// Each sheet gets one row, in order, and an edge gets none.
+pub proof fn keeps_every_sheet_in_order(laid: [Laid], depth: Int, begun: Int) {
+  claim numbered(laid, depth, begun).map(row => row.0) == sheets_in(laid)
+}
+
+pub proof fn adds_no_page(laid: [Laid], depth: Int, begun: Int) {
+  claim every page in numbered(laid, depth, begun).flat_map(row => sides(row.0)) {
+    laid.flat_map(one => contents(one)).has(:page(page))
   }
 }

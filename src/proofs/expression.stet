@@ -66,6 +66,32 @@ proof fn repeated_is_copies(pages: [Wanted], times: Int, around: Choices) {
     == copies(grammar.with_defaults(around.tray, around.sides, pages), times)
 }
 
+spec fn starts_a_set(selection: Selection) -> Bool {
+  match selection {
+    :range(_, _) | :blank => false
+    :edge(edge) => edge is :set_start
+    :sequence(parts) => any part in parts { starts_a_set(part.value) }
+    :repeat(part, _) | :from_tray(part, _) | :with_sides(part, _) => starts_a_set(part.value)
+  }
+}
+
+spec fn has_read_set(parts: [Frozen<Selection>], open: [OpenGroup]) -> Bool {
+  (any part in parts { starts_a_set(part.value) }) or any group in open {
+    any part in group.outer_parts { starts_a_set(part.value) }
+  }
+}
+
+proof fn starts_a_set_is_requested(selection: Selection, around: Choices) {
+  claim starts_a_set(selection) == requested(selection, around).has(:edge(:set_start))
+}
+
+// Whether `found` is the kind of bracket that `text` starts with, and `rest` is what's left.
+spec fn reads_bracket(text: [u8], round: [u8], square: [u8], found: Bracket?, rest: [u8]) -> Bool {
+  if grammar.after(round, text) is some(following) { return found == :group and rest == following }
+  if grammar.after(square, text) is some(following) { return found == :set and rest == following }
+  found is none and rest == grammar.skip_spaces(text)
+}
+
 // The grammar is recursive, and the parser is a loop. These give the meaning of the whole
 // expression from partway through it: `done` is the pages of the innermost list so far, and `text`
 // is the rest.
