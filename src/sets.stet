@@ -66,3 +66,29 @@ pub proof fn adds_no_page(laid: [Laid], depth: Int, begun: Int) {
     laid.flat_map(one => contents(one)).has(:page(page))
   }
 }
+
+// Whether the edges pair up as brackets do, when `open` sets have already started.
+pub spec fn is_balanced(laid: [Laid], open: Int) -> Bool {
+  first = laid.first() else return open == 0
+  match first {
+    :sheet(_) => is_balanced(laid[1..], open)
+    :edge(:set_start) => is_balanced(laid[1..], open + 1)
+    :edge(:set_end) => open > 0 and is_balanced(laid[1..], open - 1)
+  }
+}
+
+// The stack is never split inside an outermost set: all of its sheets get the next number, whatever
+// is nested in it. What follows is outside every set again.
+pub proof fn a_set_has_one_number(inside: [Laid], later: [Laid], begun: Int) {
+  require is_balanced(inside, 0)
+  claim numbered([:edge(:set_start)] + inside + [:edge(:set_end)] + later, 0, begun)
+    == sheets_in(inside).map(sheet => (sheet, some(begun + 1))) + numbered(later, 0, begun + 1)
+
+  nested_sets_get_no_number(inside, [:edge(:set_end)] + later, 0, begun + 1)
+}
+
+proof fn nested_sets_get_no_number(inside: [Laid], later: [Laid], open: Int, number: Int) {
+  require open >= 0, is_balanced(inside, open)
+  claim numbered(inside + later, open + 1, number)
+    == sheets_in(inside).map(sheet => (sheet, some(number))) + numbered(later, 1, number)
+}
