@@ -72,13 +72,19 @@ file that can't be read, and 3 if the plan couldn't be written in full.
 ## What's proved, and what's tested
 Proved, from the command's options and the tray file's bytes to the sheet behind each row of the plan:
 - An expression is accepted just when it follows the grammar in src/grammar.stet, which also says
-  what it means. The sheets hold the pages that it asks for, in that order and exactly that many
-  times. Each page gets the innermost tray around it, or else the default.
+  what it means. The sheets hold the pages and `blank`s that it asks for, in that order and exactly
+  that many times. Each gets the innermost tray and sides around it, or else the default.
 - If the tray file is accepted, the trays are just those on its lines, each with its line's paper,
   and the first is the default.
-- Both sides of a sheet are pages that asked for the same paper. A back is blank only if the next
-  page needs different paper, or there's no next page. Papers are compared as the plan shows them,
-  less any invisible characters and extra spaces, by the library's `unicode.name_key`.
+- A set shares no sheet with anything outside it, not even its next copy. A simplex page or `blank`
+  has a sheet to itself.
+- Both sides of a sheet asked for the same paper. Unless it's a `blank`, a back is empty only where a
+  set starts or ends, where its front or the next side is simplex, where the paper changes, or where
+  the job ends. Papers are compared as the plan shows them, less any invisible characters and extra
+  spaces, by the library's `unicode.name_key`.
+- The Set column is asked for just when the expression has a set. Each sheet is given the number
+  that comes from counting the starts and ends of sets before it. Where those pair up, all the
+  sheets of an outermost set get the next number, whatever is nested in it.
 - Every page is one that the document has, and every tray is one that the file lists.
 - A heading and then one row for each sheet, in order and numbered from 1, are passed on to be
   written. If a job ends with 0, all of them were. A mistake gets no part of a plan, and once the
@@ -88,7 +94,10 @@ Proved, from the command's options and the tray file's bytes to the sheet behind
 
 Only tested:
 - Which tray files are accepted and which are refused, and which spellings count as the same paper.
-- The text of a row: that it shows the sheet's front, its back, and the front's tray and paper.
+- The text of the heading and of a row: that it shows the sheet's set if there's a Set column, its
+  front, its back, and the front's tray and paper.
+- That a job's starts and ends of sets do pair up, and that no set is empty, so no number is skipped.
+  The grammar writes them that way, but no claim says so.
 - The error messages, and the line or column that they point at.
 - That each row that's passed on reaches standard output once, with nothing else among the rows.
 - Reading the command line, and that the rest of the command doesn't crash.
