@@ -1,7 +1,9 @@
 # Notes
 
 ## Open questions
-None.
+- May a tray with other paper stand in for one that's down? The ticket asks for "another tray" that
+  "would serve", and doesn't mention paper. Rule 2 says no, so it doesn't: `1@card --down card` is
+  refused, though trays of plain paper are working.
 
 ## Rules that must always hold
 1. Every page and `blank` comes out in the order that I asked for, exactly as many times as I asked.
@@ -13,7 +15,10 @@ None.
 5. If I make a mistake, I'm told where it is, and I get no part of a plan.
 6. A set never shares a sheet with anything outside it, not even its own next copy. A simplex page
    never shares its sheet.
-7. A job with no set, `/` or `blank` gives the plan that it gave before those were added.
+7. A job with no set, `/`, `blank` or `--down` gives the plan that it gave before those were added.
+8. No sheet of a plan comes from a tray that's down.
+9. A job that would take no sheet from a tray that's down gives just the plan that it gives without
+   `--down`.
 
 ## Other rules
 - Spaces and line breaks may go between any two tokens of an expression. Parts need commas between
@@ -25,7 +30,13 @@ None.
   in any order with its repeats. So `1@a@b` and `1/simplex*2/simplex` are refused.
 - A plain repeat starts no new sheet, and nor does `/duplex`. Each repetition of a set is its own set.
 - Where several reasons for a new sheet meet, or at either end of the job, no empty sheet is added.
-- A sheet comes from its front's tray, also when that front is a `blank`.
+- A sheet comes from its front's tray, also when that front is a `blank`. If that tray is down, it
+  comes from the file's earliest working tray with the same paper, whichever tray its back asked for.
+  The row shows that tray and its spelling of the paper. No page moves, and no column's width changes.
+- If there's no such tray, the job is refused with 1, however late the sheet comes. The message names
+  the tray of the first such sheet. A tray that the expression names but no sheet uses doesn't count.
+- `--down` takes one tray's name, in either case, even one that starts with `-`. It may be repeated,
+  also for the same tray. A name that isn't in the file is quoted, and the exit code is 2.
 - Only an expression with a set gets the Set column. It numbers the outermost sets from 1 through the
   whole job, and has `-` for a sheet outside every set.
 - An unknown tray is refused even if inner trays would override it on every page.
@@ -39,7 +50,8 @@ None.
   CR alone, is refused even in a comment, since it could hide a tray.
 - If `--pages` or `--trays` is given twice, the last one counts.
 - Only one mistake is reported: the tray file's first line that isn't UTF-8, or else its first other
-  mistake, or else the expression's first.
+  mistake, or else the first unknown name after `--down`, or else the expression's first mistake, or
+  else the first sheet with no tray to come from.
 - Above the caret, a control character or an invisible one is shown as U+FFFD.
 - A page count or a repeat has to fit in a signed 64-bit number. A job's length and nesting have no
   limit, and the plan is printed as it's made. Past sheet or set 99,999, the rows shift to the right.
