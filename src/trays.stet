@@ -42,6 +42,8 @@ pub fn Trays.find(self, name: Str) -> Frozen<Tray>? {
   @by_name.get(name.lower_ascii())
 }
 
+pub fn Trays.in_order(self) -> List<Frozen<Tray>> { @by_name.values() }
+
 pub fn Trays.names(self) -> List<Text> { @by_name.map((_, tray) => tray.name) }
 
 pub table LineProblem | message: Str {
