@@ -160,6 +160,24 @@ pub Pages is Iterator {
   }
 }
 
+// The first tray that a page or a `blank` asks for and that passes the test. A job may be far too
+// long to go through, so this looks at each range and each repeated part just once.
+pub fn Pages.first_tray_where(take self, passes: fn(Frozen<Tray>) -> Bool) -> Frozen<Tray>? {
+  while @stack.pop() is some(pending) {
+    around = pending.around
+    match pending.selection.value {
+      :range(_, _) | :blank => if passes(around.tray) { return around.tray }
+      :edge(_) => {}
+      :sequence(parts) => @put_all_next(parts, around)
+      :repeat(part, _) => @put_next(part, around)
+      :from_tray(part, tray) => @put_next(part, Choices { ..around, tray })
+      :with_sides(part, sides) => @put_next(part, Choices { ..around, sides })
+    }
+  }
+
+  none
+}
+
 fn Pages.put_next(edit self, selection: Frozen<Selection>, around: Choices) {
   claim @remaining() == requested(selection.value, around) + (old self).remaining()
   claim @work() == (old self).work() + work_in(selection.value)

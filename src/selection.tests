@@ -33,3 +33,34 @@ test "the largest numbers don't overflow, and a job needn't fit in memory" {
   expect Pages(:repeat(range(most, 1), most), tray("a")).get(2) is some(:page(third))
     and third.number == most - 2
 }
+
+// The first of these trays that a page asks for. The default tray is a.
+fn first_of(names: [Text], selection: Selection) -> Text? {
+  Pages(selection, tray("a")).first_tray_where(asked => names.has(asked.name)).map(t => t.name)
+}
+
+test "trays are searched in the order of the pages, and a blank has one too" {
+  job: Selection = :sequence([
+    range(1, 2),
+    Frozen.of(:from_tray(Frozen.of(:with_sides(Frozen.of(:blank), :simplex)), tray("c"))),
+    Frozen.of(:from_tray(range(3, 3), tray("b"))),
+  ])
+  expect first_of(["b", "a"], job) == "a"
+  expect first_of(["b", "c"], job) == "c"
+  expect first_of(["b"], job) == "b"
+  expect first_of(["d"], job) is none
+}
+
+test "a tray that's overridden on every page isn't found, even around a set's edges" {
+  inner: Selection = :from_tray(range(1, 2), tray("c"))
+  set: Selection =
+    :sequence([Frozen.of(:edge(:set_start)), Frozen.of(inner), Frozen.of(:edge(:set_end))])
+  expect first_of(["a", "b"], :from_tray(Frozen.of(set), tray("b"))) is none
+}
+
+test "a tray is found after more pages than could ever be printed" {
+  most = Int.max_value()
+  endless: Selection = :repeat(range(1, most), most)
+  cover: Selection = :from_tray(range(1, 1), tray("b"))
+  expect first_of(["b"], :sequence([Frozen.of(endless), Frozen.of(cover)])) == "b"
+}
