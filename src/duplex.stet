@@ -3,7 +3,7 @@ import unicode
 import ./selection { Edge, Item, Page, Pages }
 import ./trays { as_seen }
 
-// A sheet is drawn from its front page's tray. A back that's none stays blank.
+// A sheet asks for its front page's tray. A back that's none stays blank.
 pub data Sheet { front: Page, back: Page? }
 
 // The edges of sets keep their places, between sheets.

@@ -1,11 +1,13 @@
-// sheetplan EXPRESSION --pages COUNT --trays FILE
+// sheetplan EXPRESSION --pages COUNT --trays FILE [--down TRAY]...
 //
-// Checks the tray file and the whole expression, and only then prints the plan.
+// Checks the tray file, the whole expression and that every sheet has a tray to come from, and only
+// then prints the plan.
 import cli
 import io
 import ./duplex { Sheet, Sheets }
 import ./expression
 import ./grammar
+import ./outage { Outage }
 import ./report
 import ./sets { Rows }
 import ./selection { Choices, PageNumber, Pages }
@@ -17,19 +19,25 @@ import ./trays { Trays }
 // '[1-3]*25'. After a part, *N repeats it, @TRAY chooses its tray, /simplex gives each of its pages
 // a sheet to itself, and /duplex lets them share one, as they do by default.
 data Options {
-  expression: Text,        // the pages to print, in order
-  page_count: PageNumber,  // how many pages the document has
-  tray_file: cli.File,     // lines such as "upper = A4 plain"; the first is the default tray
+  expression: Text,         // the pages to print, in order
+  page_count: PageNumber,   // how many pages the document has
+  tray_file: cli.File,      // lines such as "upper = A4 plain"; the first is the default tray
+  down: List<cli.AnyText>,  // a tray that's down; the first other with its paper is used
 }
 
 Options is cli.Cli {
-  expression as "EXPRESSION", page_count as "-p --pages COUNT", tray_file as "-t --trays FILE"
+  expression as "EXPRESSION",
+  page_count as "-p --pages COUNT",
+  tray_file as "-t --trays FILE",
+  down as "--down TRAY"
 }
 
-table Failure | exit_code: u8 {
-  mistake     | 1
-  unreadable  | 2
-  lost_output | 3
+table Failure  | exit_code: u8 {
+  mistake      | 1
+  stranded     | 1
+  unreadable   | 2
+  unknown_tray | 2
+  lost_output  | 3
 }
 
 fn Failure.report(self, message: Str) -> u8 {
@@ -40,7 +48,12 @@ fn Failure.report(self, message: Str) -> u8 {
 // A claim can't name the calls of `add`, so they all go through this. Only tests check that.
 fn write_line(line: Str, add: fn([u8]) fails io.Error) { add(line) }
 
-fn write_plan(take rows: Rows, columns: report.Columns, add: fn([u8]) fails io.Error) {
+fn write_plan(
+  take rows: Rows,
+  down: Outage,
+  columns: report.Columns,
+  add: fn([u8]) fails io.Error,
+) {
   // The lines are the heading, and then a row for each sheet in turn, numbered from 1.
   spec plan = (old rows).remaining()
   claim before write_line(line, _) {
@@ -48,7 +61,8 @@ fn write_plan(take rows: Rows, columns: report.Columns, add: fn([u8]) fails io.E
       line == columns.heading()
     } else {
       plan.get(write_line.calls.size - 1) is some((sheet, set))
-        and line == columns.sheet_row(write_line.calls.size, set, sheet)
+        and down.source(sheet.front.tray) is some(tray)
+        and line == columns.sheet_row(write_line.calls.size, set, tray.value, sheet)
     }
   }
 
@@ -60,12 +74,13 @@ fn write_plan(take rows: Rows, columns: report.Columns, add: fn([u8]) fails io.E
     invariant 0 <= number <= plan.size and rows.remaining() == plan[number..]
 
     number += 1
-    write_line(columns.sheet_row(number, set, sheet), add)
+    tray = down.source(sheet.front.tray) else panic("a job with a stranded sheet was refused")
+    write_line(columns.sheet_row(number, set, tray.value, sheet), add)
   }
 }
 
-fn print_plan(take rows: Rows, columns: report.Columns) {
-  io.with_stdout(add => write_plan(rows, columns, add))
+fn print_plan(take rows: Rows, down: Outage, columns: report.Columns) {
+  io.with_stdout(add => write_plan(rows, down, columns, add))
 }
 
 // Whether these are the rows and columns that a command line and a tray file's bytes ask for.
@@ -90,7 +105,7 @@ spec fn can_be_printed(plan: [(Sheet, Int?)], page_count: Int, loaded: Trays) ->
 }
 
 fn main() -> u8 {
-  claim before write_plan(rows, columns, _) {
+  claim before write_plan(rows, _, columns, _) {
     any cli.read<Options>(_, _, _, _, _) returned options {
       any io.read(path, _) returned tray_bytes {
         any trays.parse(_) returned loaded {
@@ -103,15 +118,16 @@ fn main() -> u8 {
   }
 
   // A valid job's plan is written once, and exit code 0 means that all of it was.
-  claim after expression.parse(_, _, _) returned _ { print_plan called }
+  claim after expression.parse(_, _, _) returned _ { Outage.first_stranded called }
+  claim after Outage.first_stranded(_, _) returned none { print_plan called }
   claim write_plan.calls.size <= 1
   claim if result == 0 { print_plan returned _ and write_plan returned _ }
 
   // Each other exit code has the cause that README.md gives it.
   claim match result {
     0 => true
-    1 => trays.parse failed _ or expression.parse failed _
-    2 => cli.read<Options> failed _ or io.read failed _
+    1 => trays.parse failed _ or expression.parse failed _ or Outage.first_stranded returned some(_)
+    2 => cli.read<Options> failed _ or io.read failed _ or Outage.new failed _
     else => result == 3 and print_plan failed _
   }
 
@@ -129,6 +145,13 @@ fn main() -> u8 {
     return Failure.mistake.report("{options.tray_file.text()}: {e}")
   }
 
+  down = Outage(options.down.map(name => name.text()), loaded) catch e {
+    known = loaded.names().join(", ")
+    return Failure.unknown_tray.report(
+      "--down: there's no tray named \"{e.name}\": the file lists {known}"
+    )
+  }
+
   wanted = expression.parse(options.expression, options.page_count, loaded) catch e {
     return Failure.mistake.report(report.point_at(e, options.expression))
   }
@@ -140,8 +163,15 @@ fn main() -> u8 {
   spec items = selection.requested(wanted.selection, defaults)
   proof duplex.keeps_every_page_in_order(items)
   proof sets.adds_no_page(duplex.layout(items), 0, 0)
-  rows = Rows(Sheets(Pages(wanted.selection, loaded.default)))
-  print_plan(rows, report.Columns(options.page_count, loaded, wanted.has_set)) catch e {
+  pages = Pages(wanted.selection, loaded.default)
+  if down.first_stranded(pages) is some(tray) {
+    return Failure.stranded.report(
+      "tray {tray.name} is down, and no working tray holds {tray.paper}"
+    )
+  }
+
+  rows = Rows(Sheets(pages))
+  print_plan(rows, down, report.Columns(options.page_count, loaded, wanted.has_set)) catch e {
     return Failure.lost_output.report("the plan is incomplete: {e.unquoted()}")
   }
 

@@ -154,6 +154,132 @@ test "booklets with a back cover, and a slip sheet after each" with scenarios {
   })
 }
 
+// Runs a job while some trays are down, in a shop that has three trays of plain paper.
+fn plan_without(down: [Text], text: Str, page_count: Int) -> CommandResult {
+  write_file(
+    "shop",
+    "upper = A4 plain\nlower = A4 plain\nbypass = a4 Plain\ncard = A4 card stock\n",
+  )
+  options = down.map(name => " --down '{name}'").join("")
+  run_command("'{text}' --pages {page_count} --trays shop{options}")
+}
+
+test "the earliest working tray stands in, for the default tray or a named one" with scenarios {
+  with_tool(() => {
+    expect plan_without(["upper"], "1@card, 2-5", 5) == printed("""
+      Sheet  Tray    Front   Back  Paper
+          1  card        1  blank  A4 card stock
+          2  lower       2      3  A4 plain
+          3  lower       4      5  A4 plain
+      """)
+
+    expect plan_without(["LOWER"], "1-2@bypass, 3@lower, 4@bypass, 5-6", 6) == printed("""
+      Sheet  Tray    Front   Back  Paper
+          1  bypass      1      2  a4 Plain
+          2  upper       3      4  A4 plain
+          3  upper       5      6  A4 plain
+      """)
+
+    expect plan_without(["upper"], "([1-3], blank@card/simplex)*2", 3) == printed("""
+      Sheet    Set  Tray    Front   Back  Paper
+          1      1  lower       1      2  A4 plain
+          2      1  lower       3  blank  A4 plain
+          3      -  card    blank  blank  A4 card stock
+          4      2  lower       1      2  A4 plain
+          5      2  lower       3  blank  A4 plain
+          6      -  card    blank  blank  A4 card stock
+      """)
+  })
+}
+
+test "several trays may be down, and a row spells the paper as its tray does" with scenarios {
+  with_tool(() => {
+    expect plan_without(["upper", "lower", "upper"], "1-2, 3@lower", 3) == printed("""
+      Sheet  Tray    Front   Back  Paper
+          1  bypass      1      2  a4 Plain
+          2  bypass      3  blank  a4 Plain
+      """)
+  })
+}
+
+test "a tray that's down changes nothing if no sheet comes from it" with scenarios {
+  with_tool(() => {
+    expect plan_without(["bypass"], "1, 2@bypass, 3@lower", 3) == printed("""
+      Sheet  Tray    Front   Back  Paper
+          1  upper       1      2  A4 plain
+          2  lower       3  blank  A4 plain
+      """)
+
+    for job in ["1-3", "(1@upper, [2@lower])@card"] {
+      usual = plan_without([], job, 3)
+      expect usual.exit_code == 0 and plan_without(["card"], job, 3) == usual
+    }
+
+    expect plan_without(["upper", "lower", "bypass"], "1@card", 1) == plan_without([], "1@card", 1)
+  })
+}
+
+test "a stand-in is the earliest tray, and not the one that the back asked for" with scenarios {
+  with_tool(() => {
+    expect plan_without(["upper"], "1, 2@bypass", 2) == printed("""
+      Sheet  Tray    Front   Back  Paper
+          1  lower       1      2  A4 plain
+      """)
+  })
+}
+
+test "a job is refused if every tray is down" with scenarios {
+  with_tool(() => {
+    write_file("trays", "upper = A4 plain\nlower = A4 plain\n")
+    expect run_command("1-4 --pages 4 --trays trays --down lower --down upper")
+      == refused(1, "tray upper is down, and no working tray holds A4 plain")
+  })
+}
+
+test "a job is refused, and not put on other paper, however late the sheet comes" with scenarios {
+  with_tool(() => {
+    no_card = refused(1, "tray card is down, and no working tray holds A4 card stock")
+    for job in ["1@card, 2-5", "1-4, blank@card", "1-5*{Int.max_value()}, [1]@CARD"] {
+      expect plan_without(["Card"], job, 5) == no_card
+    }
+
+    expect plan_without(["upper", "lower", "bypass"], "1@card, 2@bypass, 3, 4@lower", 5)
+      == refused(1, "tray bypass is down, and no working tray holds a4 Plain")
+  })
+}
+
+test "an unknown tray that's down comes after the file's mistakes, and before the expression's"
+    with scenarios {
+  with_tool(() => {
+    known = "the file lists upper, lower, bypass, card"
+    expect plan_without(["middle"], "1-9", 4)
+      == refused(2, "--down: there's no tray named \"middle\": {known}")
+    expect plan_without(["upper", "", "top"], "1", 4)
+      == refused(2, "--down: there's no tray named \"\": {known}")
+
+    write_file("trays", "upper = A4\nupper = A3\n")
+    expect run_command("1 -p 1 -t trays --down middle")
+      == refused(1, "trays: line 2: this tray is already listed")
+  })
+}
+
+test "a mistake in the expression comes before a sheet with no tray" with scenarios {
+  with_tool(() => {
+    expect plan_without(["card"], "1@card, 9", 4)
+      == refused(1, "there's no page 9: the document has pages 1 to 4\n  1@card, 9\n          ^")
+  })
+}
+
+test "a tray whose name starts with a dash can be down" with scenarios {
+  with_tool(() => {
+    write_file("trays", "-top = A4\nb = A4\n")
+    expect run_command("1 -p 1 -t trays --down -top") == printed("""
+      Sheet  Tray  Front   Back  Paper
+          1  b         1  blank  A4
+      """)
+  })
+}
+
 test "a bracket of the wrong kind is pointed at" with scenarios {
   with_tool(() => {
     expect shop_plan("[1-2]*2, [3, 4)", 5) == refused(1, """
@@ -252,13 +378,21 @@ test "an invisible character in an expression is shown above the caret" with sce
 test "a wrong command line or an unreadable file exits with 2" with scenarios {
   with_tool(() => {
     expect run_command("1 -p 1 -t x") == refused(2, "x: no such file or folder")
-    for arguments in ["1 -p 0 -t trays", "1 -t trays", "1 -p 1", "-p 1 -t trays"] {
+    for arguments in [
+      "1 -p 0 -t trays",
+      "1 -t trays",
+      "1 -p 1",
+      "-p 1 -t trays",
+      "1 -p 1 -t trays --down",
+    ] {
       outcome = run_command(arguments)
       expect outcome.exit_code == 2 and outcome.stdout.is_empty()
     }
 
     help = run_command("--help").stdout
-    for form in ["@TRAY", "[...]", "blank", "/simplex", "/duplex"] { expect help.contains(form) }
+    for form in ["@TRAY", "[...]", "blank", "/simplex", "/duplex", "--down TRAY"] {
+      expect help.contains(form)
+    }
   })
 }
 

@@ -1,4 +1,5 @@
 // Which trays are down, and which trays stand in for them.
+import ./selection { Pages }
 import ./trays { Tray, Trays }
 
 pub type Outage {
@@ -30,4 +31,10 @@ pub fn Outage.new(names: [Text], trays: Trays) -> Outage {
 // it.
 pub fn Outage.source(self, tray: Frozen<Tray>) -> Frozen<Tray>? {
   if @down.has(tray.name) { @first_working.get(tray.paper_key) } else { tray }
+}
+
+// The tray of the first sheet that has none to come from. A back has its front's paper, so the
+// first page that no tray would serve is always a front, and the pages needn't be laid out.
+pub fn Outage.first_stranded(self, take pages: Pages) -> Frozen<Tray>? {
+  pages.first_tray_where(tray => @source(tray) is none)
 }

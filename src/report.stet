@@ -2,7 +2,7 @@
 import scan
 import unicode
 import ./duplex { Sheet }
-import ./trays { Trays }
+import ./trays { Tray, Trays }
 
 // The widths of the plan's columns. Sheets are printed as they're planned, so the widths come from
 // the largest page number and the longest tray name that could appear.
@@ -18,8 +18,8 @@ pub fn Columns.new(page_count: Int, trays: Trays, has_set: Bool) -> Columns {
 
 pub fn Columns.heading(self) -> Text { @row("Sheet", "Set", "Tray", "Front", "Back", "Paper") }
 
-pub fn Columns.sheet_row(self, number: Int, set: Int?, sheet: Sheet) -> Text {
-  tray = sheet.front.tray
+// `tray` is the one that the sheet comes from, which isn't its front's if that one is down.
+pub fn Columns.sheet_row(self, number: Int, set: Int?, tray: Tray, sheet: Sheet) -> Text {
   set_cell = if set is some(set_number) { "{set_number}" } else { "-" }
   @row(
     "{number}",
