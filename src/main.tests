@@ -464,8 +464,10 @@ fn Printer.name(self, source: Source) -> Text {
   if @shouts_names { source.name.upper_ascii() } else { source.name }
 }
 
+fn Printer.file_order(self) -> List<Source> { Source.all.sorted_by(source => source != @default) }
+
 fn Printer.written(self) -> Text {
-  lines = Source.all.sorted_by(source => source != @default).map(source => {
+  lines = @file_order().map(source => {
     load = @load(source)
     line = " {@name(source)} = {load.paper()} "
     "{line.replace(" ", load.spacing.text)}{load.end.text}"
@@ -531,8 +533,20 @@ fn Job.sides(self, way: Str = "") -> List<Side> {
 
 fn Printer.source(self, side: Side) -> Source { side.source else @default }
 
+// A sheet would have come from this tray, and has none to come from instead.
+data NoTray { source: Source }
+
+fn Printer.working_source(self, usual: Source, down: [Source]) -> Source {
+  if not down.has(usual) { return usual }
+  for other in @file_order() {
+    if not down.has(other) and @load(other).stock == @load(usual).stock { return other }
+  }
+
+  fail NoTray { source: usual }
+}
+
 // Each run of duplex sides on one paper and in the same sets is cut into pairs.
-fn expected_rows(job: Job, printer: Printer) -> List<Text> {
+fn expected_rows(job: Job, printer: Printer, down: [Source]) -> List<Text> {
   sides = job.sides()
   outermost = Set.of(sides.filter_map(side => side.sets.first())).keys()
   var rows: List<Text> = [
@@ -542,7 +556,7 @@ fn expected_rows(job: Job, printer: Printer) -> List<Text> {
     side => (printer.load(printer.source(side)).stock, side.is_simplex == true, side.sets)
   ) {
     for pair in run.chunks(if run[0].is_simplex == true { 1 } else { 2 }) {
-      source = printer.source(pair[0])
+      source = printer.working_source(printer.source(pair[0]), down)
       set = if outermost.is_empty() {
         ""
       } else if pair[0].sets.first() is some(way) {
@@ -561,12 +575,19 @@ fn expected_rows(job: Job, printer: Printer) -> List<Text> {
   rows
 }
 
-fn expect_model_plan(job: Job, printer: Printer) {
+fn expect_model_plan(job: Job, printer: Printer, down: List<Source> = []) {
   write_file("trays", printer.written())
-  outcome = plan(job.written())
+  options = down.map(source => " --down {source.name}").join("")
+  outcome = run_command("'{job.written()}' --pages 20 --trays trays{options}")
+  rows = expected_rows(job, printer, down) catch e {
+    paper = printer.load(e.source).paper()
+    expect outcome
+      == refused(1, "tray {printer.name(e.source)} is down, and no working tray holds {paper}")
+    return
+  }
+
   expect outcome.exit_code == 0 and outcome.stderr.is_empty()
-  expect outcome.stdout.lines().map(line => line.words().list().join(" "))
-    == expected_rows(job, printer)
+  expect outcome.stdout.lines().map(line => line.words().list().join(" ")) == rows
 }
 
 test "the printed plan matches the model" (job: Job, printer: Printer) with scenarios {
@@ -577,6 +598,23 @@ test "the printed plan matches the model" (job: Job, printer: Printer) with scen
 test "the printed plan matches the model, amid sets" (a: Job, b: Job, c: Job, printer: Printer)
     with scenarios {
   with_tool(() => expect_model_plan(:repeat(:both(a, :set(:both(b, :set(c)))), 2), printer))
+}
+
+// Generated trays seldom hold the same paper, so this tries each number of them that could.
+test "the printed plan matches the model, with trays down" (
+  job: Job,
+  printer: Printer,
+  a: Source,
+  b: Source,
+) with scenarios {
+  with_tool(() => {
+    var shop = printer
+    for refilled in Source.all {
+      shop.loads[Int(refilled)].stock = printer.loads[0].stock
+      expect_model_plan(job, shop, [a])
+      expect_model_plan(job, shop, [a, b])
+    }
+  })
 }
 
 // Generated jobs seldom put two spellings of one paper on a sheet, so this tries every pair.

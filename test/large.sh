@@ -5,12 +5,15 @@ set -eu
 
 printf 'upper = plain\nlower = plain\ncard = card\n' > trays
 
-# Checks the last row of the plan for an expression, apart from its spacing.
+# Checks the last row of the plan for an expression, apart from its spacing. Options may follow.
 expect_last_row() {
-  { "$PROGRAM" "$1" --pages 1000 --trays trays && touch finished; } | tail -n 1 > row
+  expression=$1
+  expected=$2
+  shift 2
+  { "$PROGRAM" "$expression" --pages 1000 --trays trays "$@" && touch finished; } | tail -n 1 > row
   rm finished
   row=$(tr -s ' ' < row | sed 's/^ //')
-  [ "$row" = "$2" ] || { echo "expected '$2', but got '$row'"; exit 1; }
+  [ "$row" = "$expected" ] || { echo "expected '$expected', but got '$row'"; exit 1; }
 }
 
 repeated() { yes "$1" | head -n "$2" | tr -d '\n'; }
@@ -45,6 +48,22 @@ expect_last_row "$(repeated '[' 65000)1-2$(repeated ']' 65000)*3" '3 3 upper 1 2
 expect_last_row "$(repeated '[(' 21000)1$(repeated '),2]' 21000)" '21000 1 upper 2 blank plain'
 expect_last_row "$(repeated '[1],' 32000)2" '32001 - upper 2 blank plain'
 expect_last_row "$(repeated '(' 13000)1-2$(repeated ')/simplex' 13000)" '2 upper 2 blank plain'
+
+# Long and deep jobs with trays down.
+expect_last_row '(1@card, 2-last)*10000' '5010000 lower 1000 blank plain' --down upper
+expect_last_row "$(repeated '[(' 21000)1$(repeated '),2]' 21000)" '21000 1 lower 2 blank plain' --down upper
+expect_last_row "$(repeated '(' 18000)1@upper$(repeated ')@card' 18000)" '1 upper 1 blank plain' --down card
+
+# A sheet with no tray is found at once, though it would take forever to reach.
+code=0
+"$PROGRAM" '1-last*9223372036854775807, 1@card' --pages 1000 --trays trays --down card > out 2> err || code=$?
+[ "$code" -eq 1 ]
+diff /dev/null out
+grep -q 'tray card is down' err
+
+# Half of 100,000 trays are down, and each sheet's stand-in is the first of the others.
+seq 100000 | sed 's/.*/t& = plain/' > trays
+expect_last_row '1-last*1000' '500000 t50001 999 1000 plain' $(seq 50000 | sed 's/^/--down=T/')
 
 seq 100000 | sed 's/.*/t& = paper &/' > trays
 expect_last_row '1, 2@t100000' '2 t100000 2 blank paper 100000'
