@@ -58,6 +58,44 @@ pub spec fn copies(items: [Item], times: Int) -> [Item] {
   if times <= 0 { [] } else { items + copies(items, times - 1) }
 }
 
+// The first tray that a page or a `blank` asks for and that passes the test.
+pub spec fn first_tray_in(items: [Item], passes: fn(Frozen<Tray>) -> Bool) -> Frozen<Tray>? {
+  first = try items.first()
+  if first is :page(page) and passes(page.tray) {
+    page.tray
+  } else {
+    first_tray_in(items[1..], passes)
+  }
+}
+
+proof fn first_tray_in_joined(earlier: [Item], later: [Item], passes: fn(Frozen<Tray>) -> Bool) {
+  claim first_tray_in(earlier + later, passes)
+    == (first_tray_in(earlier, passes) else first_tray_in(later, passes))
+}
+
+proof fn copies_add_no_tray(items: [Item], times: Int, passes: fn(Frozen<Tray>) -> Bool) {
+  require times >= 1
+  claim first_tray_in(copies(items, times), passes) == first_tray_in(items, passes)
+
+  first_tray_in_joined(items, copies(items, times - 1), passes)
+  if times > 1 { copies_add_no_tray(items, times - 1, passes) }
+}
+
+proof fn a_range_has_one_tray(
+  first: PageNumber,
+  last: PageNumber,
+  around: Choices,
+  passes: fn(Frozen<Tray>) -> Bool,
+) {
+  decreases (last - first).abs()
+  claim first_tray_in(counted(first, last, around), passes)
+    == if passes(around.tray) { some(around.tray) } else { none }
+
+  if first != last {
+    a_range_has_one_tray(if first < last { first + 1 } else { first - 1 }, last, around, passes)
+  }
+}
+
 // Whether a selection names only pages that the document has, and trays that the file lists.
 pub spec fn is_within(selection: Selection, page_count: Int, trays: Trays) -> Bool {
   match selection {
@@ -160,16 +198,30 @@ pub Pages is Iterator {
   }
 }
 
-// The first tray that a page or a `blank` asks for and that passes the test. A job may be far too
-// long to go through, so this looks at each range and each repeated part just once.
+// A job may be far too long to go through, so this looks at each range and repeated part just once.
 pub fn Pages.first_tray_where(take self, passes: fn(Frozen<Tray>) -> Bool) -> Frozen<Tray>? {
+  claim result == first_tray_in((old self).remaining(), passes)
+  claim terminates
+
   while @stack.pop() is some(pending) {
+    invariant first_tray_in(@remaining(), passes) == first_tray_in((old self).remaining(), passes)
+    decreases @work()
+
     around = pending.around
+    proof first_tray_in_joined(requested(pending.selection.value, around), @remaining(), passes)
     match pending.selection.value {
-      :range(_, _) | :blank => if passes(around.tray) { return around.tray }
+      :range(first, last) => {
+        proof a_range_has_one_tray(first, last, around, passes)
+        if passes(around.tray) { return around.tray }
+      }
+      :blank => if passes(around.tray) { return around.tray }
       :edge(_) => {}
       :sequence(parts) => @put_all_next(parts, around)
-      :repeat(part, _) => @put_next(part, around)
+      :repeat(part, times) => {
+        proof copies_add_no_tray(requested(part.value, around), times, passes)
+        proof first_tray_in_joined(requested(part.value, around), @remaining(), passes)
+        @put_next(part, around)
+      }
       :from_tray(part, tray) => @put_next(part, Choices { ..around, tray })
       :with_sides(part, sides) => @put_next(part, Choices { ..around, sides })
     }
