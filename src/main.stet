@@ -11,7 +11,7 @@ import ./outage { Outage }
 import ./report
 import ./sets { Rows }
 import ./selection { Choices, PageNumber, Pages }
-import ./trays { Trays }
+import ./trays { Tray, Trays }
 
 // Plans a two-sided print job, sheet by sheet. An expression such as '1@card, 2-10, (20-15,
 // last)*2' lists pages and ranges. The part blank takes up one side and prints nothing. (...)
@@ -32,6 +32,8 @@ Options is cli.Cli {
   down as "--down TRAY"
 }
 
+fn Options.down_names(self) -> List<Text> { @down.map(name => name.text()) }
+
 table Failure  | exit_code: u8 {
   mistake      | 1
   stranded     | 1
@@ -43,6 +45,10 @@ table Failure  | exit_code: u8 {
 fn Failure.report(self, message: Str) -> u8 {
   io.print_error("sheetplan: {message}")
   @exit_code
+}
+
+fn refuse_stranded(tray: Frozen<Tray>) -> u8 {
+  Failure.stranded.report("tray {tray.name} is down, and no working tray holds {tray.paper}")
 }
 
 // A claim can't name the calls of `add`, so they all go through this. Only tests check that.
@@ -104,29 +110,69 @@ spec fn can_be_printed(plan: [(Sheet, Int?)], page_count: Int, loaded: Trays) ->
   }
 }
 
+// Whether each sheet comes from the tray that's chosen for it while these trays are down.
+spec fn works_around(down: Outage, names: [Text], loaded: Trays, plan: [(Sheet, Int?)]) -> Bool {
+  every row in plan {
+    down.source(row.0.front.tray) is some(source)
+      and outage.chosen_source(row.0.front.tray, names, loaded) == source
+  }
+}
+
+proof fn fronts_have_sources(
+  plan: [(Sheet, Int?)],
+  down: Outage,
+  names: [Text],
+  page_count: Int,
+  loaded: Trays,
+) {
+  require can_be_printed(plan, page_count, loaded)
+  require every tray in loaded.listed() {
+    down.source(tray) == outage.chosen_source(tray, names, loaded)
+  }
+
+  require every row in plan {
+    outage.chosen_source(row.0.front.tray, names, loaded) is not none
+  }
+
+  claim works_around(down, names, loaded, plan)
+
+  prove every row in plan { duplex.sides(row.0).has(row.0.front) }
+}
+
 fn main() -> u8 {
-  claim before write_plan(rows, _, columns, _) {
+  claim before write_plan(rows, down, columns, _) {
     any cli.read<Options>(_, _, _, _, _) returned options {
       any io.read(path, _) returned tray_bytes {
         any trays.parse(_) returned loaded {
           path == options.tray_file.path()
             and is_plan_for(options, tray_bytes, loaded, rows.remaining(), columns)
             and can_be_printed(rows.remaining(), options.page_count, loaded)
+            and works_around(down, options.down_names(), loaded, rows.remaining())
         }
       }
     }
   }
 
+  // A job is refused for want of a tray only if a sheet has none, and the first such is reported.
+  claim before refuse_stranded(tray) {
+    any cli.read<Options>(_, _, _, _, _) returned options {
+      any trays.parse(_) returned loaded {
+        grammar.meaning(options.expression, options.page_count, loaded) is some(pages)
+          and outage.first_stranded_sheet(duplex.layout(pages), options.down_names(), loaded)
+            == tray
+      }
+    }
+  }
+
   // A valid job's plan is written once, and exit code 0 means that all of it was.
-  claim after expression.parse(_, _, _) returned _ { Outage.first_stranded called }
-  claim after Outage.first_stranded(_, _) returned none { print_plan called }
+  claim after expression.parse(_, _, _) returned _ { print_plan called or refuse_stranded called }
   claim write_plan.calls.size <= 1
   claim if result == 0 { print_plan returned _ and write_plan returned _ }
 
   // Each other exit code has the cause that README.md gives it.
   claim match result {
     0 => true
-    1 => trays.parse failed _ or expression.parse failed _ or Outage.first_stranded returned some(_)
+    1 => trays.parse failed _ or expression.parse failed _ or refuse_stranded called
     2 => cli.read<Options> failed _ or io.read failed _ or Outage.new failed _
     else => result == 3 and print_plan failed _
   }
@@ -145,7 +191,8 @@ fn main() -> u8 {
     return Failure.mistake.report("{options.tray_file.text()}: {e}")
   }
 
-  down = Outage(options.down.map(name => name.text()), loaded) catch e {
+  names = options.down_names()
+  down = Outage(names, loaded) catch e {
     known = loaded.names().join(", ")
     return Failure.unknown_tray.report(
       "--down: there's no tray named \"{e.name}\": the file lists {known}"
@@ -164,12 +211,17 @@ fn main() -> u8 {
   proof duplex.keeps_every_page_in_order(items)
   proof sets.adds_no_page(duplex.layout(items), 0, 0)
   pages = Pages(wanted.selection, loaded.default)
-  if down.first_stranded(pages) is some(tray) {
-    return Failure.stranded.report(
-      "tray {tray.name} is down, and no working tray holds {tray.paper}"
-    )
-  }
+  proof outage.the_first_stranded_page_is_a_front(items, down, names, loaded)
+  if down.first_stranded(pages) is some(tray) { return refuse_stranded(tray) }
 
+  proof outage.no_row_is_stranded(duplex.layout(items), 0, 0, names, loaded)
+  proof fronts_have_sources(
+    sets.numbered(duplex.layout(items), 0, 0),
+    down,
+    names,
+    options.page_count,
+    loaded,
+  )
   rows = Rows(Sheets(pages))
   print_plan(rows, down, report.Columns(options.page_count, loaded, wanted.has_set)) catch e {
     return Failure.lost_output.report("the plan is incomplete: {e.unquoted()}")

@@ -1,6 +1,8 @@
 // Which trays are down, and which trays stand in for them.
 import unicode
-import ./selection { Pages }
+import ./duplex { Laid, layout }
+import ./selection { Item, Pages, first_tray_in }
+import ./sets
 import ./trays { Tray, Trays, as_seen }
 
 pub type Outage {
@@ -58,9 +60,11 @@ pub fn Outage.source(self, tray: Frozen<Tray>) -> Frozen<Tray>? {
   if @down.has(tray.name) { @first_working.get(tray.paper_key) } else { tray }
 }
 
-// The tray of the first sheet that has none to come from. A back has its front's paper, so the
-// first page that no tray would serve is always a front, and the pages needn't be laid out.
+// The tray of the first sheet that has none to come from. The pages needn't be laid out to find it,
+// as `the_first_stranded_page_is_a_front` shows.
 pub fn Outage.first_stranded(self, take pages: Pages) -> Frozen<Tray>? {
+  claim result == first_tray_in((old pages).remaining(), tray => @source(tray) is none)
+
   pages.first_tray_where(tray => @source(tray) is none)
 }
 
@@ -93,5 +97,77 @@ pub proof fn never_draws_on_a_down_tray_or_the_wrong_paper(
     not is_down(source.value, names)
       and same_paper(source.value, tray.value)
       and trays.listed().has(source)
+  }
+}
+
+// The tray of the first of these sheets that has none to come from.
+pub spec fn first_stranded_sheet(laid: [Laid], names: [Text], trays: Trays) -> Frozen<Tray>? {
+  first = try laid.first()
+  if first is :sheet(sheet) and chosen_source(sheet.front.tray, names, trays) is none {
+    sheet.front.tray
+  } else {
+    first_stranded_sheet(laid[1..], names, trays)
+  }
+}
+
+// A back has its front's paper, so the tray that serves the front would serve the back too.
+pub proof fn the_first_stranded_page_is_a_front(
+  items: [Item],
+  down: Outage,
+  names: [Text],
+  trays: Trays,
+) {
+  require every item in items {
+    if item is :page(page) { trays.listed().has(page.tray) }
+  }
+
+  require every tray in trays.listed() { down.source(tray) == chosen_source(tray, names, trays) }
+  claim first_tray_in(items, tray => down.source(tray) is none)
+    == first_stranded_sheet(layout(items), names, trays)
+
+  if items.size >= 1 {
+    the_first_stranded_page_is_a_front(items[1..], down, names, trays)
+  }
+
+  if items.size >= 2 {
+    the_first_stranded_page_is_a_front(items[2..], down, names, trays)
+    if items[0] is :page(front) and items[1] is :page(back) {
+      the_same_paper_has_a_source(front.tray, back.tray, names, trays)
+    }
+  }
+}
+
+proof fn the_same_paper_has_a_source(
+  a: Frozen<Tray>,
+  b: Frozen<Tray>,
+  names: [Text],
+  trays: Trays,
+) {
+  require trays.listed().has(a)
+  claim if same_paper(a.value, b.value) and chosen_source(a, names, trays) is not none {
+    chosen_source(b, names, trays) is not none
+  }
+
+  never_draws_on_a_down_tray_or_the_wrong_paper(a, names, trays)
+}
+
+pub proof fn no_row_is_stranded(laid: [Laid], depth: Int, begun: Int, names: [Text], trays: Trays) {
+  require first_stranded_sheet(laid, names, trays) is none
+  claim every row in sets.numbered(laid, depth, begun) {
+    chosen_source(row.0.front.tray, names, trays) is not none
+  }
+}
+
+// A job that takes no sheet from a tray that's down isn't refused, and none of its sheets moves.
+pub proof fn an_unused_tray_changes_nothing(laid: [Laid], names: [Text], trays: Trays) {
+  require every one in laid {
+    if one is :sheet(sheet) { not is_down(sheet.front.tray.value, names) }
+  }
+
+  claim first_stranded_sheet(laid, names, trays) is none
+  claim every one in laid {
+    if one is :sheet(sheet) {
+      chosen_source(sheet.front.tray, names, trays) == sheet.front.tray
+    }
   }
 }
