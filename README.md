@@ -58,6 +58,22 @@ Each line is `NAME = PAPER`, and **the first tray is the default**. A name is ma
 extra spaces and invisible characters, such as a pasted zero-width space. A line that starts with
 `#` is a comment. Anywhere else, `#` is part of the paper's name, as in `20# bond`.
 
+## A tray that's down
+Say `--down TRAY`, once for each tray that's out of order, and leave the tray file and the expression
+as they are. Each sheet that would have come from it comes from the file's earliest working tray
+**with the same paper**. Nothing else in the plan moves.
+
+    $ tmp/sheetplan '1@card, 2-5' --pages 5 --trays trays.txt --down upper
+    Sheet  Tray   Front   Back  Paper
+        1  card       1  blank  A4 card stock
+        2  lower      2      3  A4 plain
+        3  lower      4      5  A4 plain
+
+If no working tray holds a sheet's paper, the job is refused, and no part of the plan is printed.
+
+    $ tmp/sheetplan '1@card, 2-5' --pages 5 --trays trays.txt --down card
+    sheetplan: tray card is down, and no working tray holds A4 card stock
+
 ## Mistakes
     $ tmp/sheetplan '1-10, 21' --pages 20 --trays trays.txt
     sheetplan: there's no page 21: the document has pages 1 to 20
@@ -66,8 +82,9 @@ extra spaces and invisible characters, such as a pasted zero-width space. A line
 
 If the expression runs over several lines, the message starts with the line's number.
 
-The exit code is 1 for a mistake in the expression or the tray file, 2 for a wrong command line or a
-file that can't be read, and 3 if the plan couldn't be written in full.
+The exit code is 1 for a mistake in the expression or the tray file, or a sheet with no tray to come
+from. It's 2 for a wrong command line, such as an unknown tray after `--down`, or a file that can't
+be read, and 3 if the plan couldn't be written in full.
 
 ## What's proved, and what's tested
 Proved, from the command's options and the tray file's bytes to the sheet behind each row of the plan:
@@ -86,21 +103,29 @@ Proved, from the command's options and the tray file's bytes to the sheet behind
   that comes from counting the starts and ends of sets before it. Where those pair up, all the
   sheets of an outermost set get the next number, whatever is nested in it.
 - Every page is one that the document has, and every tray is one that the file lists.
+- A sheet comes from its front's tray, or if that's down, from the earliest working tray with the
+  same paper. So no sheet comes from a tray that's down, or is of other paper. A job is refused for
+  want of a tray just when a sheet has none, and the first such sheet's tray is the one reported.
+- A job that takes no sheet from a tray that's down has the same sheets, from the same trays, as
+  without `--down`. The names after it are accepted just when the file lists them all, in either case.
 - A heading and then one row for each sheet, in order and numbered from 1, are passed on to be
   written. If a job ends with 0, all of them were. A mistake gets no part of a plan, and once the
-  options, the tray file and the expression are accepted, the plan is started.
+  options, the tray file and the expression are accepted, the plan is started unless a sheet has no
+  tray to come from.
 - Parsing the tray file, parsing the expression and finding the next page always end, and don't
   crash, unless memory runs out.
 
 Only tested:
 - Which tray files are accepted and which are refused, and which spellings count as the same paper.
 - The text of the heading and of a row: that it shows the sheet's set if there's a Set column, its
-  front, its back, and the front's tray and paper.
+  front, its back, and the tray that it comes from and that tray's paper. Also the columns' widths.
 - That a job's starts and ends of sets do pair up, and that no set is empty, so no number is skipped.
   The grammar writes them that way, but no claim says so.
-- The error messages, and the line or column that they point at.
+- The error messages, the line or column that they point at, and which of several mistakes is
+  reported.
 - That each row that's passed on reaches standard output once, with nothing else among the rows.
 - Reading the command line, and that the rest of the command doesn't crash.
 
-The whole command is compared with a simple model on generated jobs and tray files, and is run on a
-job of ten million pages. The proofs take the claims of Stet's libraries as given.
+The whole command is compared with a simple model on generated jobs, tray files and trays that are
+down, and is run on a job of ten million pages. The proofs take the claims of Stet's libraries as
+given.
