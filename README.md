@@ -87,44 +87,47 @@ from. It's 2 for a wrong command line, such as an unknown tray after `--down`, o
 be read, and 3 if the plan couldn't be written in full.
 
 ## What's proved, and what's tested
-Proved, from the command's options and the tray file's bytes to the sheet behind each row of the plan:
+The proofs start once the command line has been read. They end at what's chosen for each row of the
+plan: its number, set, tray, front and back. Turning that into the text that you see is only tested.
+
+Proved:
 - An expression is accepted just when it follows the grammar in src/grammar.stet, which also says
   what it means. The sheets hold the pages and `blank`s that it asks for, in that order and exactly
-  that many times. Each gets the innermost tray and sides around it, or else the default.
+  that many times. Each asks for the innermost tray and sides around it, or else the default.
 - If the tray file is accepted, the trays are just those on its lines, each with its line's paper,
   and the first is the default.
+- Every page is one that the document has, and every tray is one that the file lists.
 - A set shares no sheet with anything outside it, not even its next copy. A simplex page or `blank`
   has a sheet to itself.
-- Both sides of a sheet asked for the same paper. Unless it's a `blank`, a back is empty only where a
-  set starts or ends, where its front or the next side is simplex, where the paper changes, or where
-  the job ends. Papers are compared as the plan shows them, less any invisible characters and extra
-  spaces, by the library's `unicode.name_key`.
-- The Set column is asked for just when the expression has a set. Each sheet is given the number
-  that comes from counting the starts and ends of sets before it. Where those pair up, all the
-  sheets of an outermost set get the next number, whatever is nested in it.
-- Every page is one that the document has, and every tray is one that the file lists.
+- Two sides share a sheet only if they ask for the same paper.
+- Unless it's a `blank`, a back is empty only where a set starts or ends, where its front or the next
+  side is simplex, where the paper changes, or where the job ends.
+- The plan gets a Set column just when the expression has a set.
+- All the sheets of an outermost set get one number, and the next set gets the next. This is proved
+  only if each set's start has a matching end and no set is empty. That every job is so is only tested.
 - A sheet comes from its front's tray, or if that's down, from the earliest working tray with the
-  same paper. So no sheet comes from a tray that's down, or is of other paper. A job is refused for
-  want of a tray just when a sheet has none, and the first such sheet's tray is the one reported.
+  same paper. So no sheet comes from a tray that's down, or is of other paper.
+- A job is refused for want of a tray just when a sheet has none to come from. The refusal is about
+  the first such sheet's tray.
 - A job that takes no sheet from a tray that's down has the same sheets, from the same trays, as
-  without `--down`. The names after it are accepted just when the file lists them all, in either case.
-- A heading and then one row for each sheet, in order and numbered from 1, are passed on to be
-  written. If a job ends with 0, all of them were. A mistake gets no part of a plan, and once the
-  options, the tray file and the expression are accepted, the plan is started unless a sheet has no
-  tray to come from.
+  without `--down`.
+- A job that's refused gets no part of a plan. Once the options, the tray file and the expression are
+  accepted, and every sheet has a tray, the plan is started.
+- The plan is a heading and then one row for each sheet, in order and numbered from 1. If a job ends
+  with exit code 0, every row was handed over to be written.
 - Parsing the tray file, parsing the expression and finding the next page always end, and don't
   crash, unless memory runs out.
 
 Only tested:
+- Reading the command line. That includes collecting every name after `--down`, which the rules above
+  rely on. The names that are collected are proved to be matched against the file's, in either case.
 - Which tray files are accepted and which are refused, and which spellings count as the same paper.
-- The text of the heading and of a row: that it shows the sheet's set if there's a Set column, its
-  front, its back, and the tray that it comes from and that tray's paper. Also the columns' widths.
-- That a job's starts and ends of sets do pair up, and that no set is empty, so no number is skipped.
-  The grammar writes them that way, but no claim says so.
-- The error messages, the line or column that they point at, and which of several mistakes is
-  reported.
-- That each row that's passed on reaches standard output once, with nothing else among the rows.
-- Reading the command line, and that the rest of the command doesn't crash.
+- The text of the heading and the rows: that each column shows what was chosen for it, such as the
+  tray that stands in for one that's down, and that tray's paper. Also the columns' widths.
+- That each row reaches standard output once, with nothing else among the rows.
+- The error messages, including the tray, line or column that they name or point at, and which of
+  several mistakes is reported.
+- That the rest of the command ends, and doesn't crash.
 
 The whole command is compared with a simple model on generated jobs, tray files and trays that are
 down, and is run on a job of ten million pages. The proofs take the claims of Stet's libraries as
