@@ -31,3 +31,39 @@ These follow README.md and NOTES.md, but could hurt an operator.
    planted slips: ignoring every `--down` but the first, showing the tray that's down in a row in
    place of its stand-in, and leaving the tray's name out of a refusal. The program does all three
    correctly today, but only tests hold it to that.
+
+## 2027-01-06, at 6211225: no bug found
+This is a second review of the same code, which looked where the one above didn't.
+
+### Tried
+- The messages. All 69,905 strings of up to four of 16 tokens, and about 27,000 nested or damaged
+  jobs, against a new model. Each of the valid jobs ran with every choice of three trays down. Every
+  mistake's line and caret agreed, as did each refusal's tray and paper, and each cell of each plan.
+- Papers' names, against Python's Unicode 14 tables: every character's other cases, decomposed form
+  and compatibility form, every kind of space, and 20,000 stacks of accents. The only differences
+  were Turkish `ı`, as above, and invisible characters, which are meant to be ignored.
+- About 50 forms of the command line, such as joined values, `--`, `--down a,b`, `--down a b`, and
+  `--down` before another option.
+- Output to a terminal, a non-blocking pipe and a socket, a job that's stopped and continued, signals,
+  `nohup`, and a file size limit one byte short. Every plan was whole, or its exit code wasn't 0.
+- Tray files with odd paths, a deleted one that's still open, a pipe that pauses for 70 seconds, two
+  files joined, one with its own plan appended, and 1 GB that starts like a PDF.
+- A million trays, two million accents on one letter, and the deepest nesting on a 1 MB stack. Each
+  took under a second. A hundred million sides took 20 seconds, in no more memory than a short job.
+  Time grows with depth times copies: a million copies of 1,000 nested sets took 31 seconds.
+
+### For the owner to decide
+These follow README.md and NOTES.md, but could hurt an operator. The five above are still open.
+
+6. **Should a number with a thousands comma be refused?** With `--pages 1500`, `1-1,200` plans just
+   pages 1 and 200, and `[1-3]*1,500` plans one set and then page 500, both with exit code 0. Those
+   are fair lists too, but even `1-1,050`, with its leading zero, is taken as pages 1 and 50.
+7. **Should a comment that looks like a tray get a warning?** With `#1 = A4 plain` and `2 = A4 card`,
+   the first line is a comment, so `1-2` goes on card, with exit code 0. An operator who numbers
+   trays that way, or comments out a jammed first tray, changes the default paper without a word.
+8. **Should a second `=` on a line be refused?** If the file ends in `lower = A4` with no line break,
+   `echo 'card = A4 card' >> trays.txt` gives `lower` the paper `A4card = A4 card`. With `upper = A4`,
+   `1, 2@lower` then wastes a back, with exit code 0. This is another way into question 1.
+9. **Should every message show a pasted character that can't be seen?** `--down upper` with a
+   zero-width space after it gets `there's no tray named "upper": the file lists upper, …`. A no-break
+   space after the comma in `1, 2` gets a caret under what looks like an ordinary space.
