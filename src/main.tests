@@ -344,6 +344,14 @@ test "a mistake prints no part of the plan" with scenarios {
   })
 }
 
+test "a tray that's numbered with a # is refused, and not taken for a comment" with scenarios {
+  with_tool(() => {
+    write_file("trays", "# Monday\n#1 = A4 plain\n#2 = A4 plain\nbypass = A4 card\n")
+    expect run_command("1-2 --pages 2 --trays trays")
+      == refused(1, "trays: line 2: drop the # for a tray, or put a space after it for a comment")
+  })
+}
+
 test "a tray file in another encoding is a mistake on a line" with scenarios {
   with_tool(() => {
     write_file("trays", concat(["upper = A4\nlower = cr", [0xe8], "me\n"]))  // Latin-1
