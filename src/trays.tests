@@ -78,6 +78,35 @@ expect parse("upper = \u{200b}") fails FileError.bad_line(1, :no_paper)
 expect parse("upper = A4\u{1b}[2J") fails FileError.bad_line(1, :unprintable_paper)
 expect parse("upper = A4\nUPPER = A4") fails FileError.bad_line(2, :repeated_name)
 
+type LineCount = Int where 0 <= it <= 12
+
+const spacings: List<Text> = ["", " ", "   ", "\t", "\u{a0}", " \u{3000}"]
+
+test "no numbered tray is dropped, however its line is written" (number: u64, above: LineCount) {
+  start = "\u{feff}{"# note\n".repeat(above)}"
+  for label in ["#{number}", "#0{number}", "#{number}{number}"] {
+    for space in spacings {
+      for paper in [" A4", "A4", "", "= A4"] {
+        expect parse(
+          "{start}{space}{label}{space}={paper}\nbypass = card"
+        ) fails FileError.bad_line(above + 1, _)
+      }
+    }
+  }
+}
+
+test "any other line that starts with # is a comment" (number: u64, c: Char) {
+  var comments: List<Text> = ["#", "#= A3", "# = A3", "#{number}", "#{number} {number} = A3"]
+  if not is_line_break(c) and c != '\n' {
+    if c is not '0'..='9' { comments.push("#{c}{number} = A3 = old") }
+    if c is not '0'..='9' | '=' and not c.is_space() {
+      comments += ["#{number}{c} = A3", "#{number} {c}= A3"]
+    }
+  }
+
+  for comment in comments { expect parse("{comment}\nupper = A4").names() == ["upper"] }
+}
+
 test "a line break other than LF or CR LF can't hide a tray in a paper or a comment" {
   end = each("\r", "\u{b}", "\u{c}", "\u{85}", "\u{2028}", "\u{2029}")
   expect parse("a = A4{end}b = card{end}") fails FileError.bad_line(1, :stray_line_break)
