@@ -15,7 +15,8 @@
 5. If I make a mistake, I'm told where it is, and I get no part of a plan.
 6. A set never shares a sheet with anything outside it, not even its own next copy. A simplex page
    never shares its sheet.
-7. A job with no set, `/`, `blank` or `--down` gives the plan that it gave before those were added.
+7. An old job keeps its plan. The only exceptions are these slips, which get no part of a plan:
+   - a line such as `#1 = A4` in the tray file
 8. No sheet of a plan comes from a tray that's down.
 9. A job that would take no sheet from a tray that's down gives just the plan that it gives without
    `--down`.
@@ -42,6 +43,7 @@
 - An unknown tray is refused even if inner trays would override it on every page.
 - The tray file is UTF-8. It's refused if it lists no tray, lists one twice, or has one with no paper
   or with a control character in its paper. A tab is only spacing. Leave an empty tray out.
+- `#1 = A4` is refused also when it's indented, or has a tab or an unusual space before the `=`.
 - Names that only look alike, such as `A4` with a Cyrillic or a full-width A, are different papers.
 - The way that an accent is typed doesn't make a paper different. Invisible characters stay in the
   name that the plan shows, but alone they aren't a paper. One that changes the direction of text

@@ -58,6 +58,12 @@ Each line is `NAME = PAPER`, and **the first tray is the default**. A name is ma
 extra spaces and invisible characters, such as a pasted zero-width space. A line that starts with
 `#` is a comment. Anywhere else, `#` is part of the paper's name, as in `20# bond`.
 
+**Commenting out the first tray changes the default** to the next one, whatever paper that holds. For
+a tray that's out of order, use `--down` instead.
+
+A line such as `#1 = A4 plain`, with just digits and any spaces between the `#` and the `=`, is
+refused. Write `1 = A4 plain` for a tray, or `# 1 = A4 plain` for a comment.
+
 ## A tray that's down
 Say `--down TRAY`, once for each tray that's out of order, and leave the tray file and the expression
 as they are. Each sheet that would have come from it comes from the file's earliest working tray

@@ -49,6 +49,7 @@ pub fn Trays.names(self) -> List<Text> { @by_name.map((_, tray) => tray.name) }
 pub table LineProblem | message: Str {
   not_utf8            | "this line isn't UTF-8 text"
   stray_line_break    | "a line has to end with LF or CR LF, and not with another line break"
+  numbered_tray       | "drop the # for a tray, or put a space after it for a comment"
   no_equals_sign      | "expected a tray and its paper, as in: upper = A4 plain"
   bad_name            | "a tray's name is one word of A to Z, digits, _ and -"
   no_paper            | "expected a paper after the ="
@@ -70,6 +71,13 @@ FileError is Shown {
 // An editor may show any of these as the end of a line, though `lines` doesn't split there.
 fn is_line_break(c: Char) -> Bool {
   c is '\r' | '\u{b}' | '\u{c}' | '\u{85}' | '\u{2028}' | '\u{2029}'
+}
+
+// Whether a trimmed line is like "#1 = A4", which could be meant as a tray or as a comment.
+fn is_numbered_tray(content: Str) -> Bool {
+  (label, some(_)) = content.cut('=') else return false
+  number = unicode.trim(label).strip_prefix("#") else return false
+  not number.is_empty() and number.bytes.all(c => c.is_digit())
 }
 
 // Whether a line, once it's trimmed, is neither blank nor a comment.
@@ -135,6 +143,8 @@ pub fn parse(contents: [u8]) -> Trays {
     // This comes first, since a comment could swallow the next tray just as a paper could.
     content = unicode.trim(line)
     if content.chars.any(is_line_break) { fail FileError.bad_line(index + 1, :stray_line_break) }
+
+    if is_numbered_tray(content) { fail FileError.bad_line(index + 1, :numbered_tray) }
 
     // Only a whole line can be a comment, since papers have names like "20# bond" and "#10".
     if content.is_empty() or content.starts_with("#") { continue }

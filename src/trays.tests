@@ -89,7 +89,7 @@ test "no numbered tray is dropped, however its line is written" (number: u64, ab
       for paper in [" A4", "A4", "", "= A4"] {
         expect parse(
           "{start}{space}{label}{space}={paper}\nbypass = card"
-        ) fails FileError.bad_line(above + 1, _)
+        ) fails FileError.bad_line(above + 1, :numbered_tray)
       }
     }
   }
