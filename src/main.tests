@@ -404,6 +404,26 @@ test "a wrong command line or an unreadable file exits with 2" with scenarios {
   })
 }
 
+test "a second --trays or --pages is refused, in any form and with any value" with scenarios {
+  with_tool(() => {
+    write_file("plain.txt", "upper = A4 plain\n")
+    write_file("card.txt", "card = A4 card\n")
+    for first in ["--trays ", "--trays=", "-t ", "-t"] {
+      for second in ["--trays card.txt", "--trays=card.txt", "-t card.txt", "-tplain.txt"] {
+        expect run_command("1-2 --pages 2 {first}plain.txt {second}")
+          == refused(2, "--trays was given twice (see --help)")
+      }
+    }
+
+    for first in ["--pages ", "--pages=", "-p ", "-p"] {
+      for second in ["--pages 9", "--pages=9", "-p 9", "-p2"] {
+        expect run_command("{first}2 last --trays trays {second}")
+          == refused(2, "--pages was given twice (see --help)")
+      }
+    }
+  })
+}
+
 test "a reader that goes away ends the tool with 141" with scenarios {
   with_tool(() => {
     process = start_command("1-20 -p 20 -t trays")
