@@ -17,6 +17,7 @@
    never shares its sheet.
 7. An old job keeps its plan. The only exceptions are these slips, which get no part of a plan:
    - a line such as `#1 = A4` in the tray file
+   - a second `--pages` or `--trays`, in its long or short form, even with the same value
 8. No sheet of a plan comes from a tray that's down.
 9. A job that would take no sheet from a tray that's down gives just the plan that it gives without
    `--down`.
@@ -50,7 +51,6 @@
   counts as a control character.
 - The tray file's lines end with LF or CR LF. Any other line break in the middle of a line, such as a
   CR alone, is refused even in a comment, since it could hide a tray.
-- If `--pages` or `--trays` is given twice, the last one counts.
 - Only one mistake is reported: the tray file's first line that isn't UTF-8, or else its first other
   mistake, or else the first unknown name after `--down`, or else the expression's first mistake, or
   else the first sheet with no tray to come from.

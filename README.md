@@ -89,8 +89,8 @@ If no working tray holds a sheet's paper, the job is refused, and no part of the
 If the expression runs over several lines, the message starts with the line's number.
 
 The exit code is 1 for a mistake in the expression or the tray file, or a sheet with no tray to come
-from. It's 2 for a wrong command line, such as an unknown tray after `--down`, or a file that can't
-be read, and 3 if the plan couldn't be written in full.
+from. It's 2 for a wrong command line, such as a second `--pages` or `--trays`, or an unknown tray
+after `--down`, and for a file that can't be read. It's 3 if the plan couldn't be written in full.
 
 ## What's proved, and what's tested
 The proofs start once the command line has been read. They end at what's chosen for each row of the

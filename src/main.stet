@@ -182,7 +182,7 @@ fn main() -> u8 {
   claim never uses Stdout except [print_plan, cli.read, cli.report]
   claim never uses write_line except [write_plan]
 
-  options = cli.read<Options>("sheetplan") catch e { return cli.report(e) }
+  options = cli.read<Options>("sheetplan", reject_repeats: true) catch e { return cli.report(e) }
   tray_bytes = io.read(options.tray_file.path()) catch e {
     return Failure.unreadable.report(e.unquoted())
   }
