@@ -344,6 +344,16 @@ test "a mistake prints no part of the plan" with scenarios {
   })
 }
 
+const thousands_comma = "drop this comma for one number, or put a space after it for a list"
+
+test "a thousands comma in a page or a repeat is pointed at" with scenarios {
+  with_tool(() => {
+    expect shop_plan("1-1,200", 1500) == refused(1, "{thousands_comma}\n  1-1,200\n     ^")
+    expect shop_plan("[1-3]*1,500", 600)
+      == refused(1, "{thousands_comma}\n  [1-3]*1,500\n         ^")
+  })
+}
+
 test "a tray that's numbered with a # is refused, and not taken for a comment" with scenarios {
   with_tool(() => {
     write_file("trays", "# Monday\n#1 = A4 plain\n#2 = A4 plain\nbypass = A4 card\n")
