@@ -126,3 +126,55 @@ test "a mistake in the syntax is pointed at" {
   expect shown("1, (2, (3)") == "4: this ( is never closed"
   expect shown("(1))") == "4: this ) closes no group"
 }
+
+type Thousands = Int where it >= 1000
+
+// Where the first comma of `number` is pointed at, if it's written straight after `start`.
+fn comma_refusal(start: Str, number: Thousands) -> Text {
+  column = start.size + number.with_commas().find_or_end(',') + 1
+  "{column}: drop this comma for one number, or put a space after it for a list"
+}
+
+test "no page of the document is split by its commas" (a: Thousands, b: Thousands) {
+  page = min(a, b)
+  for (start, end) in [("", ""), ("", "-2"), ("2-", ""), ("[2,", "@b]"), ("(last - ", "*2), 3")] {
+    for page_count in [page, max(a, b)] {
+      expect shown("{start}{page.with_commas()}{end}", page_count) == comma_refusal(start, page)
+    }
+  }
+}
+
+test "no repeat is split by its commas" (times: Thousands, page_count: PageNumber) {
+  for (start, end) in [("1*", ""), ("[1] * ", "@b"), ("(blank@c*2*", "), 1")] {
+    expect shown("{start}{times.with_commas()}{end}", page_count) == comma_refusal(start, times)
+  }
+}
+
+type Digits = Int where 1 <= it <= 999
+
+test "any other comma is a list" (high: Digits, low: Digits) {
+  three = low.zero_pad(3)
+  joined = high * 1000 + low
+  pair = "a{high} a{low}"
+  expect shown("{high},{three}", page_count: joined - 1) == pair
+  for text in [
+    "{high}, {three}",
+    "{high} ,{three}",
+    "{high},\n{three}",
+    "({high}),{three}",
+    "{high},({three})",
+    "{high}@a,{three}",
+    "{high}*1, {three}",
+    "{high}*1 ,{three}",
+    "{high}*0001,{three}",
+    "{high}*1,{low.zero_pad(4)}",
+    "{high.zero_pad(4)},{three}",
+    "{high},{low.zero_pad(4)}",
+  ] {
+    expect shown(text, page_count: Int.max_value()) == pair
+  }
+
+  short = low % 99 + 1
+  expect shown("{high},{short}*1,{short}", page_count: joined) == "a{high} a{short} a{short}"
+  expect shown("last,{three}", page_count: 999) == "a999 a{low}"
+}

@@ -178,13 +178,24 @@ pub spec fn number(text: [u8], most: PageNumber) -> (PageNumber, [u8])? {
   if 1 <= value <= most { (value, rest) } else { none }
 }
 
+// The number that comes next if a thousands comma is read as part of it, as in "1,200". Such a
+// comma has one to three digits straight before it, and exactly three straight after it.
+pub spec fn with_thousands(text: [u8]) -> Int? {
+  (high, rest) = word(digits, text)
+  if not (1 <= high.size <= 3 and rest.starts_with(",")) { return none }
+  low = rest[1..rest.skip(1, digits)]
+  if low.size == 3 { parsed_int(high + low) } else { none }
+}
+
 pub spec fn page(text: [u8], page_count: PageNumber) -> (PageNumber, [u8])? {
   opaque
 
   claim if result is some((_, rest)) { rest.size <= text.size }
 
   (spelled, rest) = word(letters, text)
-  if spelled == "last" { (page_count, rest) } else { number(text, page_count) }
+  if spelled == "last" { return (page_count, rest) }
+  if with_thousands(text) is some(joined) and 1 <= joined <= page_count { return none }
+  number(text, page_count)
 }
 
 pub spec fn times(text: [u8]) -> (Int, [u8])? {
@@ -192,7 +203,7 @@ pub spec fn times(text: [u8]) -> (Int, [u8])? {
 
   claim if result is some((_, rest)) { rest.size <= text.size }
 
-  number(text, Int.max_value())
+  if with_thousands(text) is not none { none } else { number(text, Int.max_value()) }
 }
 
 pub spec fn tray(text: [u8], trays: Trays) -> (Frozen<Tray>, [u8])? {

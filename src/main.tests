@@ -354,6 +354,26 @@ test "a thousands comma in a page or a repeat is pointed at" with scenarios {
   })
 }
 
+test "commas and comments that only look like slips keep their plan" with scenarios {
+  with_tool(() => {
+    write_file(
+      "trays",
+      "# 1 = A3 = old\n#upper = A3\n#10 envelopes go in bypass\n1 = A4 plain\nbypass = envelope #10",
+    )
+    job = "1, 200,300,1,501,1,1200,3*2, 105,7@1,200,9@bypass"
+    expect run_command("'{job}' --pages 1500 --trays trays") == printed("""
+      Sheet  Tray    Front   Back  Paper
+          1  1           1    200  A4 plain
+          2  1         300      1  A4 plain
+          3  1         501      1  A4 plain
+          4  1        1200      3  A4 plain
+          5  1           3    105  A4 plain
+          6  1           7    200  A4 plain
+          7  bypass      9  blank  envelope #10
+      """)
+  })
+}
+
 test "a tray that's numbered with a # is refused, and not taken for a comment" with scenarios {
   with_tool(() => {
     write_file("trays", "# Monday\n#1 = A4 plain\n#2 = A4 plain\nbypass = A4 card\n")
