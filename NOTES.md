@@ -18,6 +18,7 @@
 7. An old job keeps its plan. The only exceptions are these slips, which get no part of a plan:
    - a line such as `#1 = A4` in the tray file
    - a second `--pages` or `--trays`, in its long or short form, even with the same value
+   - a comma that could be a thousands comma, by README.md's rule
 8. No sheet of a plan comes from a tray that's down.
 9. A job that would take no sheet from a tray that's down gives just the plan that it gives without
    `--down`.
@@ -28,6 +29,8 @@
 - `last`, `blank`, `simplex` and `duplex` are lower case, and may also be the names of trays.
 - A page outside the document is refused, even as the end of a range. So is `*0`, and so is `blank`
   as either end of a range.
+- Leading zeros count as digits around a thousands comma, so `1,050` can be page 1050, and `0001,200`
+  is always a list.
 - Repeats multiply, as in `1*2*3`. A part may name only one tray and make only one choice of sides,
   in any order with its repeats. So `1@a@b` and `1/simplex*2/simplex` are refused.
 - A plain repeat starts no new sheet, and nor does `/duplex`. Each repetition of a set is its own set.

@@ -39,6 +39,19 @@ Put the expression in quotes, since `*`, parentheses and brackets mean something
 | `[1-3]`, `[blank, last]@card` | a set: a group that starts on a new sheet, as does whatever follows it |
 | `[1-3]*2`, `[(1-3)*2]` | two sets, and one set. Sets and groups nest in each other |
 
+### Thousands commas
+Write `1200`, and not `1,200`. A comma is refused when all of these are so:
+- It comes straight after a page number or a repeat count of one to three digits. A tray's name is
+  neither.
+- Exactly three digits come straight after it.
+- It follows a repeat count, or the digits on both sides, joined, make a page that the document has.
+
+Drop the comma for one number, or put a space after it for a list. With 1500 pages, `1-1,200` and
+`[1-3]*1,500` are refused, while `1, 200` and `200,300` are lists.
+
+**The rule can't catch a page that's past the end.** With 1500 pages, `1-1,501` is the list of pages 1
+and 501, even if you meant page 1501.
+
 ## Sets in the plan
 If the expression has a set, the plan shows where to split the stack. Its Set column numbers the
 outermost sets from 1, and has `-` for a sheet outside every set.

@@ -18,6 +18,7 @@ const spaces = ascii_set(" \t\n\r\u{c}")
 const digits = ascii_set("0123456789")
 const letters = ascii_set_where(c => c.is_letter())
 const blank_in_range = "blank can't be an end of a range"
+const thousands_comma = "drop this comma for one number, or put a space after it for a list"
 
 table Bracket | opening: Str | closing: Str {
   group       | "("          | ")"
@@ -156,10 +157,26 @@ fn parse_page(edit input: Scanner, page_count: PageNumber) -> PageNumber? {
 
   word = eat_word(edit input, digits)
   if word.is_empty() { return none }
-  if word.to_int() is some(number) and 1 <= number <= page_count { return number }
+  if word.to_int() is some(number) and 1 <= number <= page_count {
+    if join_thousands(word, input) is some(joined) and joined <= page_count {
+      fail input.error(thousands_comma)
+    }
+
+    return number
+  }
 
   pages = if page_count == 1 { "only page 1" } else { "pages 1 to {page_count}" }
   fail error_in(input, word, "there's no page {word}: the document has {pages}")
+}
+
+// If what comes next could be a thousands comma, returns the number that it would make of `high`,
+// the digits that have just been consumed.
+fn join_thousands(high: Str, input: Scanner) -> Int? {
+  var ahead = input
+  if high.size > 3 or not ahead.eat(",") { return none }
+
+  low = ahead.eat_while(digits)
+  if low.size == 3 { "{high}{low}".to_int() } else { none }
 }
 
 // Applies the repeats, the tray and the sides that follow a range, a blank, a group or a set.
@@ -222,7 +239,10 @@ fn parse_times(edit input: Scanner) -> Times {
   if word.is_empty() { fail input.error("expected a number of times after the *") }
 
   number = word.to_int() else fail error_in(input, word, "this number is too large")
-  Times.of(number) else fail error_in(input, word, "a part has to be printed at least once")
+  times = Times.of(number) else fail error_in(input, word, "a part has to be printed at least once")
+  if join_thousands(word, input) is not none { fail input.error(thousands_comma) }
+
+  times
 }
 
 fn parse_tray(edit input: Scanner, trays: Trays) -> Frozen<Tray> {

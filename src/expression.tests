@@ -137,7 +137,13 @@ fn comma_refusal(start: Str, number: Thousands) -> Text {
 
 test "no page of the document is split by its commas" (a: Thousands, b: Thousands) {
   page = min(a, b)
-  for (start, end) in [("", ""), ("", "-2"), ("2-", ""), ("[2,", "@b]"), ("(last - ", "*2), 3")] {
+  for (start, end) in [
+    ("", ""),
+    ("", "-2"),
+    ("2-", ""),
+    ("[last,", "@b]"),
+    ("(last - ", "*2), 3"),
+  ] {
     for page_count in [page, max(a, b)] {
       expect shown("{start}{page.with_commas()}{end}", page_count) == comma_refusal(start, page)
     }
