@@ -382,6 +382,14 @@ test "a tray that's numbered with a # is refused, and not taken for a comment" w
   })
 }
 
+test "two trays on one line are refused, and not taken for one" with scenarios {
+  with_tool(() => {
+    write_file("trays", "upper = A4\nlower = A4card = A4 card\n")
+    expect run_command("'1, 2@lower' --pages 2 --trays trays")
+      == refused(1, "trays: line 2: a line has just one tray, and a paper's name can't have a =")
+  })
+}
+
 test "a tray file in another encoding is a mistake on a line" with scenarios {
   with_tool(() => {
     write_file("trays", concat(["upper = A4\nlower = cr", [0xe8], "me\n"]))  // Latin-1
