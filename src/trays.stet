@@ -83,10 +83,12 @@ fn is_numbered_tray(content: Str) -> Bool {
 // Whether a line, once it's trimmed, is neither blank nor a comment.
 spec fn is_entry(content: Str) -> Bool { content.size > 0 and content[0] != '#' }
 
-// Whether this is the tray that a trimmed line describes.
+// Whether this is the tray that a trimmed line describes, and the line describes no other.
 spec fn describes(entry: Str, tray: Tray) -> Bool {
   (name, some(paper)) = entry.cut('=') else return false
-  tray.name == unicode.trim(name) and tray.paper == unicode.words(paper).join(" ")
+  tray.name == unicode.trim(name)
+    and tray.paper == unicode.words(paper).join(" ")
+    and not paper.has('=')
 }
 
 // Whether these are just the trays that the lines describe, in the same order.

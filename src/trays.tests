@@ -107,6 +107,19 @@ test "any other line that starts with # is a comment" (number: u64, c: Char) {
   for comment in comments { expect parse("{comment}\nupper = A4").names() == ["upper"] }
 }
 
+test "a tray that's appended to another's line is refused" (above: LineCount, paper: Text) {
+  start = "# a = b = c\n".repeat(above)
+  for space in spacings {
+    for appended in ["card{space}={space}A4 card", "={space}A4", "=", "# card = A4"] {
+      for last_paper in ["", "A4", paper.replace("\n", "")] {
+        expect parse(
+          "{start}lower{space}={space}{last_paper}{appended}\nupper = A4"
+        ) fails FileError.bad_line(above + 1, _)
+      }
+    }
+  }
+}
+
 test "a line break other than LF or CR LF can't hide a tray in a paper or a comment" {
   end = each("\r", "\u{b}", "\u{c}", "\u{85}", "\u{2028}", "\u{2029}")
   expect parse("a = A4{end}b = card{end}") fails FileError.bad_line(1, :stray_line_break)
