@@ -19,6 +19,7 @@
    - a line such as `#1 = A4` in the tray file
    - a second `--pages` or `--trays`, in its long or short form, even with the same value
    - a comma that could be a thousands comma, by README.md's rule
+   - a tray's line with a second `=`
 8. No sheet of a plan comes from a tray that's down.
 9. A job that would take no sheet from a tray that's down gives just the plan that it gives without
    `--down`.
@@ -52,8 +53,8 @@
 - The way that an accent is typed doesn't make a paper different. Invisible characters stay in the
   name that the plan shows, but alone they aren't a paper. One that changes the direction of text
   counts as a control character.
-- The tray file's lines end with LF or CR LF. Any other line break in the middle of a line, such as a
-  CR alone, is refused even in a comment, since it could hide a tray.
+- The tray file's lines end with LF or CR LF, and the last needs neither. Any other line break in the
+  middle of a line, such as a CR alone, is refused even in a comment, since it could hide a tray.
 - Only one mistake is reported: the tray file's first line that isn't UTF-8, or else its first other
   mistake, or else the first unknown name after `--down`, or else the expression's first mistake, or
   else the first sheet with no tray to come from.

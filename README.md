@@ -71,6 +71,9 @@ Each line is `NAME = PAPER`, and **the first tray is the default**. A name is ma
 extra spaces and invisible characters, such as a pasted zero-width space. A line that starts with
 `#` is a comment. Anywhere else, `#` is part of the paper's name, as in `20# bond`.
 
+A tray's line with a second `=` is refused, since it may be two trays that have run together. So a
+paper's name can't have one, though a comment can.
+
 **Commenting out the first tray changes the default** to the next one, whatever paper that holds. For
 a tray that's out of order, use `--down` instead.
 

@@ -493,8 +493,8 @@ test "a damaged expression gets a whole plan or a caret" (position: u8, typed: C
 table Stock | usual: Str      | respelled: Str {
   plain     | "A4 plain"      | "a4 PLAIN"
   heavy     | "A4 plain 120"  | "a4 Plain 120"
-  bond      | "20# bond, w=8" | "20# BOND, W=8"
-  wide_bond | "20# bond, w=9" | "20# Bond, w=9"
+  bond      | "20# bond, w:8" | "20# BOND, W:8"
+  wide_bond | "20# bond, w:9" | "20# Bond, w:9"
   creme     | "creme"         | "Creme"
   accented  | "crème"         | "CRE\u{300}ME"
 }
@@ -709,7 +709,7 @@ test "a row shows any page numbers and names in full" (
   paper_size: NameSize,
 ) with scenarios {
   tray = "Tray_-09az".repeat(30)[..tray_size]
-  paper = Text.from_chars("20#é=紙/A4.".repeat(30).char_list()[..paper_size])
+  paper = Text.from_chars("20#é:紙/A4.".repeat(30).char_list()[..paper_size])
   with_tool(() => {
     write_file("trays", "other = A4\n{tray} = {paper}\n")
     outcome = run_command("'({front}, {back})@{tray}' -p {max(front, back)} -t trays")

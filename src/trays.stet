@@ -52,6 +52,7 @@ pub table LineProblem | message: Str {
   numbered_tray       | "drop the # for a tray, or put a space after it for a comment"
   no_equals_sign      | "expected a tray and its paper, as in: upper = A4 plain"
   bad_name            | "a tray's name is one word of A to Z, digits, _ and -"
+  second_equals_sign  | "a line has just one tray, and a paper's name can't have a ="
   no_paper            | "expected a paper after the ="
   unprintable_paper   | "the paper's name has a control character in it"
   repeated_name       | "this tray is already listed"
@@ -109,6 +110,8 @@ fn parse_line(line: Str) -> Tray {
   if name.is_empty() or not name.bytes.all(c => name_characters.has(c)) {
     fail LineProblem.bad_name
   }
+
+  if paper.has('=') { fail LineProblem.second_equals_sign }
 
   tray = Tray(name, paper)
   if tray.paper_key.is_empty() { fail LineProblem.no_paper }

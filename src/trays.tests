@@ -13,8 +13,9 @@ test "a tray is found by its whole name, in any case" {
   expect trays.find("up") is none
 }
 
-test "a paper's name may have # and = in it" {
-  expect parse("a = 20# bond, w=8.5").default.paper == "20# bond, w=8.5"
+test "a paper's name may have # in it, but not =" {
+  expect parse("a = 20# bond, w=8.5") fails FileError.bad_line(1, :second_equals_sign)
+  expect parse("a = 20# bond, w:8.5").default.paper == "20# bond, w:8.5"
   expect parse("a = envelope #10").default.paper == "envelope #10"
 }
 
@@ -73,6 +74,7 @@ expect parse("# upper = A4\n\n") fails FileError.no_trays
 expect parse("\n# note\nupper A4") fails FileError.bad_line(3, :no_equals_sign)
 expect parse("= A4") fails FileError.bad_line(1, :bad_name)
 expect parse("card stock = A4") fails FileError.bad_line(1, :bad_name)
+expect parse("upper == A4") fails FileError.bad_line(1, :second_equals_sign)
 expect parse("upper = \t") fails FileError.bad_line(1, :no_paper)
 expect parse("upper = \u{200b}") fails FileError.bad_line(1, :no_paper)
 expect parse("upper = A4\u{1b}[2J") fails FileError.bad_line(1, :unprintable_paper)
