@@ -421,6 +421,22 @@ test "an invisible character in an expression is shown above the caret" with sce
   })
 }
 
+test "a message shows a pasted character, and doesn't pass on an escape" with scenarios {
+  no_page = "expected a page number, last, blank, ( or ["
+  known = "the file lists upper, lower, card"
+  with_tool(() => {
+    expect run_command("1-2 --pages 2 --trays trays --down 'upper\u{200b}'")
+      == refused(2, "--down: there's no tray named \"upper\u{fffd}\": {known}")
+    expect run_command("1-2 --pages 2 --trays trays --down '\u{1b}[31mupper'")
+      == refused(2, "--down: there's no tray named \"\u{fffd}[31mupper\": {known}")
+    expect plan("1,\u{a0}2") == refused(1, "{no_page}\n  1,\u{fffd}2\n    ^")
+
+    write_file("\u{1b}[31mtrays", "")
+    expect run_command("1 -p 1 -t '\u{1b}[31mtrays'")
+      == refused(1, "\u{fffd}[31mtrays: no trays are listed")
+  })
+}
+
 test "a wrong command line or an unreadable file exits with 2" with scenarios {
   with_tool(() => {
     expect run_command("1 -p 1 -t x") == refused(2, "x: no such file or folder")
