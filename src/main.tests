@@ -248,6 +248,14 @@ test "a job is refused, and not put on other paper, however late the sheet comes
   })
 }
 
+test "a refusal spells the paper as the file does, invisible characters and all" with scenarios {
+  with_tool(() => {
+    write_file("trays", "upper = A4\u{200c}plain\n")
+    expect run_command("1 -p 1 -t trays --down upper")
+      == refused(1, "tray upper is down, and no working tray holds A4\u{200c}plain")
+  })
+}
+
 test "an unknown tray that's down comes after the file's mistakes, and before the expression's"
     with scenarios {
   with_tool(() => {
@@ -790,6 +798,74 @@ test "a message leads to its mistake" (job: Job, above: LineCount, below: LineCo
         and not unicode.is_default_ignorable(pointed)
     }
   })
+}
+
+// Each control character, invisible character and unusual space, from Unicode's own lists. An
+// argument can't hold a NUL. The blank Braille pattern is in no list, but looks like a space.
+fn hidden_characters() -> List<Char> {
+  var found = Set.of(['\u{2800}'])
+  for property in ["Control", "Format", "White_Space", "Default_Ignorable_Code_Point"] {
+    for range in (unicode.property_ranges(property) else panic("it's a property")).chunks(2) {
+      for code in range[0]..=range[1] {
+        if Char.of(u32(code)) is some(c) and c is not '\0' | ' ' { found.add(c) }
+      }
+    }
+  }
+
+  found.keys()
+}
+
+fn run_arguments(arguments: [Text]) -> CommandResult { run_command(shlex.join(arguments)) }
+
+test "each hidden character that a message repeats is shown as U+FFFD" with scenarios {
+  with_tool(
+    () => for chunk in hidden_characters().chunks(50) {
+      pasted = Text.from_chars(chunk)
+      marks = "\u{fffd}".repeat(chunk.size)
+      expect run_arguments(["1", "-p", "1", "-t", "trays", "--down", "é {pasted}紙"]) == refused(
+        2,
+        "--down: there's no tray named \"é {marks}紙\": the file lists upper, lower, card",
+      )
+
+      write_file("é {pasted}紙", "upper")
+      expect run_arguments(["1", "-p", "1", "-t", "é {pasted}紙"])
+        == refused(1, "é {marks}紙: line 1: expected a tray and its paper, as in: upper = A4 plain")
+
+      // In an expression, LF ends the line and a tab is shown as a space.
+      in_line = chunk.filter(c => c is not '\n' | '\t')
+      expect plan("é\t紙{Text.from_chars(in_line)}") == refused(
+        1,
+        "expected a page number, last, blank, ( or [\n  é 紙{"\u{fffd}".repeat(in_line.size)}\n  ^",
+      )
+    }
+  )
+}
+
+test "a control character is shown even at the end of an expression" with scenarios {
+  end = each("\r", "\u{c}")
+  with_tool(() => {
+    expect plan("0{end} \t")
+      == refused(1, "there's no page 0: the document has pages 1 to 20\n  0\u{fffd}\n  ^")
+    expect plan("0{end}") == plan("0{end} \t")
+  })
+}
+
+// This doesn't know which messages repeat an argument, so it covers any that are added later.
+test "no message hides a character, wherever it's pasted" (choice: u16, position: u8)
+    with scenarios {
+  hidden = hidden_characters()
+  valid: List<Text> = ["1@card, 2", "--pages", "2", "--trays", "trays", "--down", "upper"]
+  with_tool(
+    () => for pasted in ["{hidden[Int(choice) % hidden.size]}", "\u{1b}[31m", "\u{a0}"] {
+      for index, argument in valid {
+        var arguments = copy valid
+        arguments[index].insert(Int(position) % (argument.size + 1), pasted)
+        lines = run_arguments(arguments).stderr.lines()
+        expect lines.size <= 1 or (lines.size == 3 and lines[2].trim() == "^")
+        expect lines.all(line => not line.chars.any(c => hidden.has(c)))
+      }
+    }
+  )
 }
 
 test "a mistake after valid trays is given its line" (printer: Printer) with scenarios {
