@@ -58,7 +58,9 @@
 - Only one mistake is reported: the tray file's first line that isn't UTF-8, or else its first other
   mistake, or else the first unknown name after `--down`, or else the expression's first mistake, or
   else the first sheet with no tray to come from.
-- Above the caret, a control character or an invisible one is shown as U+FFFD.
+- A message shows U+FFFD for a hidden character in an unknown option too, and for a byte that isn't
+  UTF-8. An unknown option and a file that can't be read show those bytes and control characters as
+  escapes. A paper's name is shown as the file spells it.
 - A page count or a repeat has to fit in a signed 64-bit number. A job's length and nesting have no
   limit, and the plan is printed as it's made. Past sheet or set 99,999, the rows shift to the right.
 - If the plan's reader goes away, as with `| head`, the command ends quietly with 141.

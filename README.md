@@ -104,6 +104,10 @@ If no working tray holds a sheet's paper, the job is refused, and no part of the
 
 If the expression runs over several lines, the message starts with the line's number.
 
+Where a message repeats your expression, a name after `--down` or the tray file's name, it shows each
+control character, invisible character and unusual space as � (U+FFFD), or as an escape such as
+`\u{1b}`. A tab in an expression is shown as a space.
+
 The exit code is 1 for a mistake in the expression or the tray file, or a sheet with no tray to come
 from. It's 2 for a wrong command line, such as a second `--pages` or `--trays`, or an unknown tray
 after `--down`, and for a file that can't be read. It's 3 if the plan couldn't be written in full.

@@ -37,6 +37,7 @@ fn Options.down_names(self) -> List<Text> { @down.map(name => name.text()) }
 table Failure  | exit_code: u8 {
   mistake      | 1
   stranded     | 1
+  usage        | 2
   unreadable   | 2
   unknown_tray | 2
   lost_output  | 3
@@ -179,23 +180,26 @@ fn main() -> u8 {
 
   // A mistake gets no part of a plan. All that cli prints is the help.
   claim if result is 1 | 2 { print_plan never called }
-  claim never uses Stdout except [print_plan, cli.read, cli.report]
+  claim never uses Stdout except [print_plan, cli.read]
   claim never uses write_line except [write_plan]
 
-  options = cli.read<Options>("sheetplan", reject_repeats: true) catch e { return cli.report(e) }
+  options = cli.read<Options>("sheetplan", reject_repeats: true) catch e {
+    return Failure.usage.report(report.visible("{e} (see --help)"))
+  }
+
   tray_bytes = io.read(options.tray_file.path()) catch e {
-    return Failure.unreadable.report(e.unquoted())
+    return Failure.unreadable.report(report.visible(e.unquoted()))
   }
 
   loaded = trays.parse(tray_bytes) catch e {
-    return Failure.mistake.report("{options.tray_file.text()}: {e}")
+    return Failure.mistake.report("{report.visible(options.tray_file.text())}: {e}")
   }
 
   names = options.down_names()
   down = Outage(names, loaded) catch e {
     known = loaded.names().join(", ")
     return Failure.unknown_tray.report(
-      "--down: there's no tray named \"{e.name}\": the file lists {known}"
+      "--down: there's no tray named \"{report.visible(e.name)}\": the file lists {known}"
     )
   }
 

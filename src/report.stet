@@ -48,14 +48,23 @@ fn Columns.row(self, sheet: Str, set: Str, tray: Str, front: Str, back: Str, pap
 // Shows the message, the line of the expression that it's about, and a caret under the mistake.
 // All that comes before a mistake is ASCII, so each character there takes one column.
 pub fn point_at(mistake: scan.ParseError, expression: Str) -> Text {
-  line = expression.split('\n').get(mistake.line - 1) else panic("the mistake is in the expression")
+  spaced = expression.replace("\r\n", "\n").replace("\t", " ")
+  line = spaced.split('\n').get(mistake.line - 1) else panic("the mistake is in the expression")
   place = if expression.has('\n') { "line {mistake.line}: " } else { "" }
-  shown = Text.from_chars(line.trim_end().char_list().map(shown_as))
-  "{place}{mistake.message}\n  {shown}\n  {"^".pad_start(mistake.column)}"
+  "{place}{mistake.message}\n  {visible(line).trim_end()}\n  {"^".pad_start(mistake.column)}"
 }
 
-// A caret can only point at a character that shows.
-fn shown_as(c: Char) -> Char {
-  if c == '\t' { return ' ' }
-  if c.is_unsafe_to_print() or unicode.is_default_ignorable(c) { '\u{fffd}' } else { c }
+// Whatever a message repeats from the command line goes through this, so that a pasted character
+// can be seen, and can't act on the terminal.
+pub fn visible(text: Str) -> Text {
+  Text.from_chars(text.char_list().map(c => if is_hidden(c) { '\u{fffd}' } else { c }))
+}
+
+// Whether this is a control character, an invisible one, or one that passes for an ordinary space.
+fn is_hidden(c: Char) -> Bool {
+  c.is_unsafe_to_print()
+    or unicode.is_default_ignorable(c)
+    or unicode.category(c) is :format
+    or (c.is_space() and c != ' ')
+    or c == '\u{2800}'  // the blank Braille pattern
 }

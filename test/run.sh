@@ -34,5 +34,11 @@ diff /dev/null out
 expect_exit 2 "$PROGRAM" 1 --pages 3 --trays missing
 expect_text err 'no such file or folder'
 
+# A color code in a file's name doesn't reach the terminal.
+colored=$(printf '\033[31mtrays')
+: > "$colored"
+expect_exit 1 "$PROGRAM" 1 --pages 3 --trays "$colored"
+expect_text err "sheetplan: $(printf '\357\277\275')[31mtrays: no trays are listed"
+
 expect_exit 3 sh -c '"$PROGRAM" "1*9223372036854775807" --pages 3 --trays trays > /dev/full'
 expect_text err 'the plan is incomplete'
