@@ -34,6 +34,14 @@ expect_last_row "$(repeated '(' 65000)1-2$(repeated ')' 65000)" '1 upper 1 2 pla
 expect_last_row "$(repeated '(' 32000)1$(repeated ',2)' 32000)" '16001 upper 2 blank plain'
 expect_last_row "1$(repeated '*1' 65000)" '1 upper 1 blank plain'
 
+# Every comma here could be a thousands comma, but only the last makes a page of the document.
+expect_last_row "$(repeated '200,' 32000)300" '16001 upper 300 blank plain'
+code=0
+"$PROGRAM" "$(repeated '200,' 32000)1,200" --pages 1500 --trays trays > out 2> err || code=$?
+[ "$code" -eq 1 ]
+diff /dev/null out
+[ "$(tail -n 1 err)" = "  $(repeated ' ' 128001)^" ]
+
 # The same for sets, past set 99,999.
 "$PROGRAM" '([1-2], blank/simplex)*110000' --pages 2 --trays trays > plan
 awk 'BEGIN {
