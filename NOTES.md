@@ -1,13 +1,14 @@
 # Notes
 
 ## Open questions
-- May a tray with other paper stand in for one that's down? The ticket asks for "another tray" that
-  "would serve", and doesn't mention paper. Rule 2 says no, so it doesn't: `1@card --down card` is
-  refused, though trays of plain paper are working.
+- Should `#1 = A4` still be refused if a zero-width space is pasted before its `=`? The rule allows
+  only digits and spaces there, and every other job has to keep its plan. So that line is a comment,
+  and if it's the first tray's, the default changes.
 
 ## Rules that must always hold
 1. Every page and `blank` comes out in the order that I asked for, exactly as many times as I asked.
 2. Every page and `blank` is on the paper that I chose for it, on the back of a sheet as on the front.
+   Other paper never stands in for a tray that's down.
 3. A side is empty only for a `blank` that I wrote, or as a back where a set starts or ends, where its
    front or the next side is simplex, where the paper changes, or where the job ends. Two trays that
    hold the same paper never cause one.

@@ -120,8 +120,9 @@ Proved:
 - An expression is accepted just when it follows the grammar in src/grammar.stet, which also says
   what it means. The sheets hold the pages and `blank`s that it asks for, in that order and exactly
   that many times. Each asks for the innermost tray and sides around it, or else the default.
+- That grammar has the rule for thousands commas, so an expression with one is refused.
 - If the tray file is accepted, the trays are just those on its lines, each with its line's paper,
-  and the first is the default.
+  and the first is the default. No tray's line has a second `=`.
 - Every page is one that the document has, and every tray is one that the file lists.
 - A set shares no sheet with anything outside it, not even its next copy. A simplex page or `blank`
   has a sheet to itself.
@@ -145,14 +146,16 @@ Proved:
   crash, unless memory runs out.
 
 Only tested:
-- Reading the command line. That includes collecting every name after `--down`, which the rules above
-  rely on. The names that are collected are proved to be matched against the file's, in either case.
-- Which tray files are accepted and which are refused, and which spellings count as the same paper.
+- Reading the command line. That includes refusing a second `--pages` or `--trays`, and collecting
+  every name after `--down`, which the rules above rely on. The names that are collected are proved
+  to be matched against the file's, in either case.
+- Which other tray files are refused, such as one with `#1 = A4`, and which are accepted. Also which
+  spellings count as the same paper.
 - The text of the heading and the rows: that each column shows what was chosen for it, such as the
   tray that stands in for one that's down, and that tray's paper. Also the columns' widths.
 - That each row reaches standard output once, with nothing else among the rows.
-- The error messages, including the tray, line or column that they name or point at, and which of
-  several mistakes is reported.
+- The error messages, including the tray, line or column that they name or point at, how they show
+  a hidden character, and which of several mistakes is reported.
 - That the rest of the command ends, and doesn't crash.
 
 The whole command is compared with a simple model on generated jobs, tray files and trays that are

@@ -1,4 +1,5 @@
 # Reviews
+The owner has settled questions 1 to 9 below. README.md and NOTES.md give today's rules.
 
 ## 2027-01-06, at a262a3a: no bug found
 

@@ -7,6 +7,8 @@
 //     page = number | "last"
 //     sides = "simplex" | "duplex"
 //
+// A comma that could be a thousands comma is a mistake, as `page` and `times` say.
+//
 // Each function reads from the start of a text, and returns none if there's a mistake there.
 import ./selection { Edge, Item, Page, PageNumber, Sides }
 import ./trays { Tray, Trays }
