@@ -120,7 +120,7 @@ Proved:
 - An expression is accepted just when it follows the grammar in src/grammar.stet, which also says
   what it means. The sheets hold the pages and `blank`s that it asks for, in that order and exactly
   that many times. Each asks for the innermost tray and sides around it, or else the default.
-- That grammar has the rule for thousands commas, so an expression with one is refused.
+- That grammar refuses a comma that meets the three conditions under "Thousands commas".
 - If the tray file is accepted, the trays are just those on its lines, each with its line's paper,
   and the first is the default. No tray's line has a second `=`.
 - Every page is one that the document has, and every tray is one that the file lists.
