@@ -3,13 +3,24 @@ import shlex
 import unicode
 import server/scenarios { CommandResult, run_command, start_command, write_file }
 
-const tray_file = "upper = A4 plain\nlower = a4  Plain\ncard = A4 card stock\n"
+const three_trays = "upper = A4 plain\nlower = a4  Plain\ncard = A4 card stock\n"
+const slip_sheet_trays = "upper = A4 plain\nlower = A4 plain\ncard = A4 card\npink = A4 pink\n"
 
-fn with_tool(scene: fn()) {
-  scenarios.run(main, autostart: false, files: [("trays", tray_file)], scene)
+const no_page = "expected a page number, last, blank, ( or ["
+
+// Runs `scene` on a machine whose file `trays` has these contents.
+fn with_trays(contents: [u8], scene: fn()) {
+  scenarios.run(main, autostart: false, files: [("trays", contents)], scene)
 }
 
-fn plan(text: Str) -> CommandResult { run_command("'{text}' --pages 20 --trays trays") }
+fn run_arguments(arguments: [Text]) -> CommandResult { run_command(shlex.join(arguments)) }
+
+// Asks for the plan of an expression, with the file `trays`.
+fn plan(text: Str, page_count: Int = 20, down: List<Text> = []) -> CommandResult {
+  var arguments: List<Text> = [text, "--pages", "{page_count}", "--trays", "trays"]
+  for name in down { arguments += ["--down", name] }
+  run_arguments(arguments)
+}
 
 fn printed(lines: Str) -> CommandResult { CommandResult { stdout: "{lines}\n" } }
 
@@ -18,7 +29,7 @@ fn refused(exit_code: u8, message: Str) -> CommandResult {
 }
 
 test "the spec's job" with scenarios {
-  with_tool(() => {
+  with_trays(three_trays, () => {
     expect plan("1-10, 20-15, 3*2, 1@card") == printed("""
       Sheet  Tray   Front   Back  Paper
           1  upper      1      2  A4 plain
@@ -36,7 +47,7 @@ test "the spec's job" with scenarios {
 }
 
 test "a change of paper leaves a blank, and a change of tray alone doesn't" with scenarios {
-  with_tool(() => {
+  with_trays(three_trays, () => {
     expect plan("1@card, 2, 3-4@lower, 5") == printed("""
       Sheet  Tray   Front   Back  Paper
           1  card       1  blank  A4 card stock
@@ -46,17 +57,11 @@ test "a change of paper leaves a blank, and a change of tray alone doesn't" with
   })
 }
 
-// Runs a job with the trays of a shop that has slip sheets.
-fn shop_plan(text: Str, page_count: Int) -> CommandResult {
-  write_file("shop", "upper = A4 plain\nlower = A4 plain\ncard = A4 card\npink = A4 pink\n")
-  run_command("'{text}' --pages {page_count} --trays shop")
-}
-
 test "a blank is laid out as a page is, and a sheet comes from a blank front's tray"
     with scenarios {
-  with_tool(() => {
+  with_trays(slip_sheet_trays, () => {
     job = "1, blank, 2-3, blank@lower, 4, 5@card, blank, 6, blank*3, blank/simplex, 7"
-    expect shop_plan(job, 7) == printed("""
+    expect plan(job, 7) == printed("""
       Sheet  Tray   Front   Back  Paper
           1  upper      1  blank  A4 plain
           2  upper      2      3  A4 plain
@@ -69,15 +74,15 @@ test "a blank is laid out as a page is, and a sheet comes from a blank front's t
           9  upper      7  blank  A4 plain
       """)
 
-    expect shop_plan("1, blank-3", 5)
+    expect plan("1, blank-3", 5)
       == refused(1, "blank can't be an end of a range\n  1, blank-3\n     ^")
   })
 }
 
 test "a simplex page has a sheet to itself, and /duplex adds no boundary" with scenarios {
-  with_tool(() => {
+  with_trays(slip_sheet_trays, () => {
     job = "1, (2, 3-5/duplex, 6@card)/simplex@lower, 7 / simplex*2, 8/duplex, 9"
-    expect shop_plan(job, 9) == printed("""
+    expect plan(job, 9) == printed("""
       Sheet  Tray   Front   Back  Paper
           1  upper      1  blank  A4 plain
           2  lower      2  blank  A4 plain
@@ -89,7 +94,7 @@ test "a simplex page has a sheet to itself, and /duplex adds no boundary" with s
           8  upper      8      9  A4 plain
       """)
 
-    expect shop_plan("1-3/simplex*2/duplex", 5) == refused(1, """
+    expect plan("1-3/simplex*2/duplex", 5) == refused(1, """
       this part is already simplex or duplex
         1-3/simplex*2/duplex
                      ^
@@ -98,9 +103,9 @@ test "a simplex page has a sheet to itself, and /duplex adds no boundary" with s
 }
 
 test "each copy of a set has its own sheets and number" with scenarios {
-  with_tool(() => {
+  with_trays(slip_sheet_trays, () => {
     job = "[1@card, 2-4, last@card]*2"
-    expect shop_plan(job, 5) == printed("""
+    expect plan(job, 5) == printed("""
       Sheet    Set  Tray   Front   Back  Paper
           1      1  card       1  blank  A4 card
           2      1  upper      2      3  A4 plain
@@ -115,9 +120,9 @@ test "each copy of a set has its own sheets and number" with scenarios {
 }
 
 test "only outermost sets are numbered, and edges that meet add no sheet" with scenarios {
-  with_tool(() => {
+  with_trays(slip_sheet_trays, () => {
     job = "1, [2, [3-5]*2, 6], 7, 8, [[(1, 2@lower, 3)*2]], [9]@lower"
-    expect shop_plan(job, 9) == printed("""
+    expect plan(job, 9) == printed("""
       Sheet    Set  Tray   Front   Back  Paper
           1      -  upper      1  blank  A4 plain
           2      1  upper      2  blank  A4 plain
@@ -136,9 +141,9 @@ test "only outermost sets are numbered, and edges that meet add no sheet" with s
 }
 
 test "booklets with a back cover, and a slip sheet after each" with scenarios {
-  with_tool(() => {
+  with_trays(slip_sheet_trays, () => {
     job = "([1@card, 2-3/simplex, [blank, last]@card], blank@pink/simplex)*2"
-    expect shop_plan(job, 4) == printed("""
+    expect plan(job, 4) == printed("""
       Sheet    Set  Tray   Front   Back  Paper
           1      1  card       1  blank  A4 card
           2      1  upper      2  blank  A4 plain
@@ -154,33 +159,26 @@ test "booklets with a back cover, and a slip sheet after each" with scenarios {
   })
 }
 
-// Runs a job while some trays are down, in a shop that has three trays of plain paper.
-fn plan_without(down: [Text], text: Str, page_count: Int) -> CommandResult {
-  write_file(
-    "shop",
-    "upper = A4 plain\nlower = A4 plain\nbypass = a4 Plain\ncard = A4 card stock\n",
-  )
-  options = down.map(name => " --down '{name}'").join("")
-  run_command("'{text}' --pages {page_count} --trays shop{options}")
-}
+// Three trays hold plain paper, so there's a choice of stand-ins.
+const spare_trays = "upper = A4 plain\nlower = A4 plain\nbypass = a4 Plain\ncard = A4 card stock\n"
 
 test "the earliest working tray stands in, for the default tray or a named one" with scenarios {
-  with_tool(() => {
-    expect plan_without(["upper"], "1@card, 2-5", 5) == printed("""
+  with_trays(spare_trays, () => {
+    expect plan("1@card, 2-5", 5, down: ["upper"]) == printed("""
       Sheet  Tray    Front   Back  Paper
           1  card        1  blank  A4 card stock
           2  lower       2      3  A4 plain
           3  lower       4      5  A4 plain
       """)
 
-    expect plan_without(["LOWER"], "1-2@bypass, 3@lower, 4@bypass, 5-6", 6) == printed("""
+    expect plan("1-2@bypass, 3@lower, 4@bypass, 5-6", 6, down: ["LOWER"]) == printed("""
       Sheet  Tray    Front   Back  Paper
           1  bypass      1      2  a4 Plain
           2  upper       3      4  A4 plain
           3  upper       5      6  A4 plain
       """)
 
-    expect plan_without(["upper"], "([1-3], blank@card/simplex)*2", 3) == printed("""
+    expect plan("([1-3], blank@card/simplex)*2", 3, down: ["upper"]) == printed("""
       Sheet    Set  Tray    Front   Back  Paper
           1      1  lower       1      2  A4 plain
           2      1  lower       3  blank  A4 plain
@@ -193,8 +191,8 @@ test "the earliest working tray stands in, for the default tray or a named one" 
 }
 
 test "several trays may be down, and a row spells the paper as its tray does" with scenarios {
-  with_tool(() => {
-    expect plan_without(["upper", "lower", "upper"], "1-2, 3@lower", 3) == printed("""
+  with_trays(spare_trays, () => {
+    expect plan("1-2, 3@lower", 3, down: ["upper", "lower", "upper"]) == printed("""
       Sheet  Tray    Front   Back  Paper
           1  bypass      1      2  a4 Plain
           2  bypass      3  blank  a4 Plain
@@ -203,25 +201,25 @@ test "several trays may be down, and a row spells the paper as its tray does" wi
 }
 
 test "a tray that's down changes nothing if no sheet comes from it" with scenarios {
-  with_tool(() => {
-    expect plan_without(["bypass"], "1, 2@bypass, 3@lower", 3) == printed("""
+  with_trays(spare_trays, () => {
+    expect plan("1, 2@bypass, 3@lower", 3, down: ["bypass"]) == printed("""
       Sheet  Tray    Front   Back  Paper
           1  upper       1      2  A4 plain
           2  lower       3  blank  A4 plain
       """)
 
     for job in ["1-3", "(1@upper, [2@lower])@card"] {
-      usual = plan_without([], job, 3)
-      expect usual.exit_code == 0 and plan_without(["card"], job, 3) == usual
+      usual = plan(job, 3)
+      expect usual.exit_code == 0 and plan(job, 3, down: ["card"]) == usual
     }
 
-    expect plan_without(["upper", "lower", "bypass"], "1@card", 1) == plan_without([], "1@card", 1)
+    expect plan("1@card", 1, down: ["upper", "lower", "bypass"]) == plan("1@card", 1)
   })
 }
 
 test "a stand-in is the earliest tray, and not the one that the back asked for" with scenarios {
-  with_tool(() => {
-    expect plan_without(["upper"], "1, 2@bypass", 2) == printed("""
+  with_trays(spare_trays, () => {
+    expect plan("1, 2@bypass", 2, down: ["upper"]) == printed("""
       Sheet  Tray    Front   Back  Paper
           1  lower       1      2  A4 plain
       """)
@@ -229,59 +227,56 @@ test "a stand-in is the earliest tray, and not the one that the back asked for" 
 }
 
 test "a job is refused if every tray is down" with scenarios {
-  with_tool(() => {
-    write_file("trays", "upper = A4 plain\nlower = A4 plain\n")
-    expect run_command("1-4 --pages 4 --trays trays --down lower --down upper")
+  with_trays("upper = A4 plain\nlower = A4 plain\n", () => {
+    expect plan("1-4", 4, down: ["lower", "upper"])
       == refused(1, "tray upper is down, and no working tray holds A4 plain")
   })
 }
 
 test "a job is refused, and not put on other paper, however late the sheet comes" with scenarios {
-  with_tool(() => {
+  with_trays(spare_trays, () => {
     no_card = refused(1, "tray card is down, and no working tray holds A4 card stock")
     for job in ["1@card, 2-5", "1-4, blank@card", "1-5*{Int.max_value()}, [1]@CARD"] {
-      expect plan_without(["Card"], job, 5) == no_card
+      expect plan(job, 5, down: ["Card"]) == no_card
     }
 
-    expect plan_without(["upper", "lower", "bypass"], "1@card, 2@bypass, 3, 4@lower", 5)
+    expect plan("1@card, 2@bypass, 3, 4@lower", 5, down: ["upper", "lower", "bypass"])
       == refused(1, "tray bypass is down, and no working tray holds a4 Plain")
   })
 }
 
 test "a refusal spells the paper as the file does, invisible characters and all" with scenarios {
-  with_tool(() => {
-    write_file("trays", "upper = A4\u{200c}plain\n")
-    expect run_command("1 -p 1 -t trays --down upper")
+  with_trays("upper = A4\u{200c}plain\n", () => {
+    expect plan("1", 1, down: ["upper"])
       == refused(1, "tray upper is down, and no working tray holds A4\u{200c}plain")
   })
 }
 
 test "an unknown tray that's down comes after the file's mistakes, and before the expression's"
     with scenarios {
-  with_tool(() => {
+  with_trays(spare_trays, () => {
     known = "the file lists upper, lower, bypass, card"
-    expect plan_without(["middle"], "1-9", 4)
+    expect plan("1-9", 4, down: ["middle"])
       == refused(2, "--down: there's no tray named \"middle\": {known}")
-    expect plan_without(["upper", "", "top"], "1", 4)
+    expect plan("1", 4, down: ["upper", "", "top"])
       == refused(2, "--down: there's no tray named \"\": {known}")
 
     write_file("trays", "upper = A4\nupper = A3\n")
-    expect run_command("1 -p 1 -t trays --down middle")
+    expect plan("1", 1, down: ["middle"])
       == refused(1, "trays: line 2: this tray is already listed")
   })
 }
 
 test "a mistake in the expression comes before a sheet with no tray" with scenarios {
-  with_tool(() => {
-    expect plan_without(["card"], "1@card, 9", 4)
+  with_trays(spare_trays, () => {
+    expect plan("1@card, 9", 4, down: ["card"])
       == refused(1, "there's no page 9: the document has pages 1 to 4\n  1@card, 9\n          ^")
   })
 }
 
 test "a tray whose name starts with a dash can be down" with scenarios {
-  with_tool(() => {
-    write_file("trays", "-top = A4\nb = A4\n")
-    expect run_command("1 -p 1 -t trays --down -top") == printed("""
+  with_trays("-top = A4\nb = A4\n", () => {
+    expect plan("1", 1, down: ["-top"]) == printed("""
       Sheet  Tray  Front   Back  Paper
           1  b         1  blank  A4
       """)
@@ -289,8 +284,8 @@ test "a tray whose name starts with a dash can be down" with scenarios {
 }
 
 test "a bracket of the wrong kind is pointed at" with scenarios {
-  with_tool(() => {
-    expect shop_plan("[1-2]*2, [3, 4)", 5) == refused(1, """
+  with_trays(slip_sheet_trays, () => {
+    expect plan("[1-2]*2, [3, 4)", 5) == refused(1, """
       expected ] to close the set
         [1-2]*2, [3, 4)
                       ^
@@ -299,8 +294,7 @@ test "a bracket of the wrong kind is pointed at" with scenarios {
 }
 
 test "the language's words may be the names of trays" with scenarios {
-  with_tool(() => {
-    write_file("trays", "blank = A4\nsimplex = A4\nduplex = A4\n")
+  with_trays("blank = A4\nsimplex = A4\nduplex = A4\n", () => {
     expect plan("blank@simplex, 1@blank, blank@duplex/simplex, 2") == printed("""
       Sheet  Tray     Front   Back  Paper
           1  simplex  blank      1  A4
@@ -311,8 +305,7 @@ test "the language's words may be the names of trays" with scenarios {
 }
 
 test "a pasted zero-width space doesn't cause a blank" with scenarios {
-  with_tool(() => {
-    write_file("trays", "upper = A4 plain\nlower = A4 plain\u{200b}\n")
+  with_trays("upper = A4 plain\nlower = A4 plain\u{200b}\n", () => {
     expect plan("1, 2@lower") == printed("""
       Sheet  Tray   Front   Back  Paper
           1  upper      1      2  A4 plain
@@ -321,7 +314,7 @@ test "a pasted zero-width space doesn't cause a blank" with scenarios {
 }
 
 test "the columns fit long page numbers and short tray names" with scenarios {
-  with_tool(() => {
+  with_trays(three_trays, () => {
     write_file("one", "1 = A4")
     expect run_command("-p 1000000 -t one last,1,2") == printed("""
       Sheet  Tray    Front     Back  Paper
@@ -332,7 +325,7 @@ test "the columns fit long page numbers and short tray names" with scenarios {
 }
 
 test "a mistake prints no part of the plan" with scenarios {
-  with_tool(() => {
+  with_trays(three_trays, () => {
     expect plan("1-10, 21") == refused(1, """
       there's no page 21: the document has pages 1 to 20
         1-10, 21
@@ -355,21 +348,17 @@ test "a mistake prints no part of the plan" with scenarios {
 const thousands_comma = "drop this comma for one number, or put a space after it for a list"
 
 test "a thousands comma in a page or a repeat is pointed at" with scenarios {
-  with_tool(() => {
-    expect shop_plan("1-1,200", 1500) == refused(1, "{thousands_comma}\n  1-1,200\n     ^")
-    expect shop_plan("[1-3]*1,500", 600)
-      == refused(1, "{thousands_comma}\n  [1-3]*1,500\n         ^")
+  with_trays(slip_sheet_trays, () => {
+    expect plan("1-1,200", 1500) == refused(1, "{thousands_comma}\n  1-1,200\n     ^")
+    expect plan("[1-3]*1,500", 600) == refused(1, "{thousands_comma}\n  [1-3]*1,500\n         ^")
   })
 }
 
 test "commas and comments that only look like slips keep their plan" with scenarios {
-  with_tool(() => {
-    write_file(
-      "trays",
-      "# 1 = A3 = old\n#upper = A3\n#10 envelopes go in bypass\n1 = A4 plain\nbypass = envelope #10",
-    )
+  comments = "# 1 = A3 = old\n#upper = A3\n#10 envelopes go in bypass\n"
+  with_trays("{comments}1 = A4 plain\nbypass = envelope #10", () => {
     job = "1, 200,300,1,501,1,1200,3*2, 105,7@1,200,9@bypass"
-    expect run_command("'{job}' --pages 1500 --trays trays") == printed("""
+    expect plan(job, 1500) == printed("""
       Sheet  Tray    Front   Back  Paper
           1  1           1    200  A4 plain
           2  1         300      1  A4 plain
@@ -383,31 +372,27 @@ test "commas and comments that only look like slips keep their plan" with scenar
 }
 
 test "a tray that's numbered with a # is refused, and not taken for a comment" with scenarios {
-  with_tool(() => {
-    write_file("trays", "# Monday\n#1 = A4 plain\n#2 = A4 plain\nbypass = A4 card\n")
-    expect run_command("1-2 --pages 2 --trays trays")
+  with_trays("# Monday\n#1 = A4 plain\n#2 = A4 plain\nbypass = A4 card\n", () => {
+    expect plan("1-2", 2)
       == refused(1, "trays: line 2: drop the # for a tray, or put a space after it for a comment")
   })
 }
 
 test "two trays on one line are refused, and not taken for one" with scenarios {
-  with_tool(() => {
-    write_file("trays", "upper = A4\nlower = A4card = A4 card\n")
-    expect run_command("'1, 2@lower' --pages 2 --trays trays")
+  with_trays("upper = A4\nlower = A4card = A4 card\n", () => {
+    expect plan("1, 2@lower", 2)
       == refused(1, "trays: line 2: a line has just one tray, and a paper's name can't have a =")
   })
 }
 
 test "a tray file in another encoding is a mistake on a line" with scenarios {
-  with_tool(() => {
-    write_file("trays", concat(["upper = A4\nlower = cr", [0xe8], "me\n"]))  // Latin-1
+  with_trays(concat(["upper = A4\nlower = cr", [0xe8], "me\n"]), () => {  // Latin-1
     expect plan("1") == refused(1, "trays: line 2: this line isn't UTF-8 text")
   })
 }
 
 test "the caret is under the mistake, whatever is around it" with scenarios {
-  no_page = "expected a page number, last, blank, ( or ["
-  with_tool(() => {
+  with_trays(three_trays, () => {
     expect plan("") == refused(1, "{no_page}\n  \n  ^")
     expect plan("1,") == refused(1, "{no_page}\n  1,\n    ^")
     expect plan("1,\n") == refused(1, "line 2: {no_page}\n  \n  ^")
@@ -417,25 +402,23 @@ test "the caret is under the mistake, whatever is around it" with scenarios {
 }
 
 test "a mistake in one of several lines that look alike is given its line" with scenarios {
-  with_tool(() => {
+  with_trays(three_trays, () => {
     expect plan("(3,\n4),\n(3,\n4") == refused(1, "line 3: this ( is never closed\n  (3,\n  ^")
   })
 }
 
 test "an invisible character in an expression is shown above the caret" with scenarios {
-  with_tool(() => {
-    expect plan("1,\u{200b}2")
-      == refused(1, "expected a page number, last, blank, ( or [\n  1,\u{fffd}2\n    ^")
+  with_trays(three_trays, () => {
+    expect plan("1,\u{200b}2") == refused(1, "{no_page}\n  1,\u{fffd}2\n    ^")
   })
 }
 
 test "a message shows a pasted character, and doesn't pass on an escape" with scenarios {
-  no_page = "expected a page number, last, blank, ( or ["
   known = "the file lists upper, lower, card"
-  with_tool(() => {
-    expect run_command("1-2 --pages 2 --trays trays --down 'upper\u{200b}'")
+  with_trays(three_trays, () => {
+    expect plan("1-2", 2, down: ["upper\u{200b}"])
       == refused(2, "--down: there's no tray named \"upper\u{fffd}\": {known}")
-    expect run_command("1-2 --pages 2 --trays trays --down '\u{1b}[31mupper'")
+    expect plan("1-2", 2, down: ["\u{1b}[31mupper"])
       == refused(2, "--down: there's no tray named \"\u{fffd}[31mupper\": {known}")
     expect plan("1,\u{a0}2") == refused(1, "{no_page}\n  1,\u{fffd}2\n    ^")
 
@@ -446,7 +429,7 @@ test "a message shows a pasted character, and doesn't pass on an escape" with sc
 }
 
 test "a wrong command line or an unreadable file exits with 2" with scenarios {
-  with_tool(() => {
+  with_trays(three_trays, () => {
     expect run_command("1 -p 1 -t x") == refused(2, "x: no such file or folder")
     for arguments in [
       "1 -p 0 -t trays",
@@ -467,7 +450,7 @@ test "a wrong command line or an unreadable file exits with 2" with scenarios {
 }
 
 test "a second --trays or --pages is refused, in any form and with any value" with scenarios {
-  with_tool(() => {
+  with_trays(three_trays, () => {
     write_file("plain.txt", "upper = A4 plain\n")
     write_file("card.txt", "card = A4 card\n")
     for first in ["--trays ", "--trays=", "-t ", "-t"] {
@@ -487,7 +470,7 @@ test "a second --trays or --pages is refused, in any form and with any value" wi
 }
 
 test "a reader that goes away ends the tool with 141" with scenarios {
-  with_tool(() => {
+  with_trays(three_trays, () => {
     process = start_command("1-20 -p 20 -t trays")
     process.close_output()
     expect process.wait_for_exit(1m) == 141
@@ -500,8 +483,8 @@ test "a damaged expression gets a whole plan or a caret" (position: u8, typed: C
   valid = "1@card, (2-last,\n(3)*2@lower)*2, [blank, [4]/duplex]/simplex"
   at = Int(position) % valid.size
   damaged = if typed is some(c) { "{valid[..at]}{c}{valid[at + 1..]}" } else { "{valid[..at]}" }
-  with_tool(() => {
-    outcome = run_command(shlex.join(["-p", "20", "-t", "trays", "--", damaged]))
+  with_trays(three_trays, () => {
+    outcome = run_arguments(["-p", "20", "-t", "trays", "--", damaged])
     if outcome.exit_code == 0 {
       expect outcome.stdout.lines().size > 1 and outcome.stderr.is_empty()
     } else {
@@ -667,8 +650,7 @@ fn expected_rows(job: Job, printer: Printer, down: [Source]) -> List<Text> {
 
 fn expect_model_plan(job: Job, printer: Printer, down: List<Source> = []) {
   write_file("trays", printer.written())
-  options = down.map(source => " --down {source.name}").join("")
-  outcome = run_command("'{job.written()}' --pages 20 --trays trays{options}")
+  outcome = plan(job.written(), down: down.map(source => "{source.name}"))
   rows = expected_rows(job, printer, down) catch e {
     paper = printer.load(e.source).paper()
     expect outcome
@@ -681,13 +663,16 @@ fn expect_model_plan(job: Job, printer: Printer, down: List<Source> = []) {
 }
 
 test "the printed plan matches the model" (job: Job, printer: Printer) with scenarios {
-  with_tool(() => expect_model_plan(job, printer))
+  with_trays(three_trays, () => expect_model_plan(job, printer))
 }
 
 // A generated job is often small, so this makes sure of sets that follow and hold other parts.
 test "the printed plan matches the model, amid sets" (a: Job, b: Job, c: Job, printer: Printer)
     with scenarios {
-  with_tool(() => expect_model_plan(:repeat(:both(a, :set(:both(b, :set(c)))), 2), printer))
+  with_trays(
+    three_trays,
+    () => expect_model_plan(:repeat(:both(a, :set(:both(b, :set(c)))), 2), printer),
+  )
 }
 
 // Generated trays seldom hold the same paper, so this tries each number of them that could.
@@ -697,7 +682,7 @@ test "the printed plan matches the model, with trays down" (
   a: Source,
   b: Source,
 ) with scenarios {
-  with_tool(() => {
+  with_trays(three_trays, () => {
     var shop = printer
     for refilled in Source.all {
       shop.loads[Int(refilled)].stock = printer.loads[0].stock
@@ -710,7 +695,8 @@ test "the printed plan matches the model, with trays down" (
 // Generated jobs seldom put two spellings of one paper on a sheet, so this tries every pair.
 test "two pages share a sheet just when their papers are the same" with scenarios {
   front = Load { stock: each(Stock.all), is_respelled: false, spacing: :single, end: :lf }
-  with_tool(
+  with_trays(
+    three_trays,
     () => for stock in Stock.all {
       for spacing in Spacing.all {
         for is_respelled in [false, true] {
@@ -719,7 +705,7 @@ test "two pages share a sheet just when their papers are the same" with scenario
           expect_model_plan(:both(:page(1), :from_tray(:page(2), :lower)), printer)
         }
       }
-    }
+    },
   )
 }
 
@@ -734,14 +720,16 @@ test "a row shows any page numbers and names in full" (
 ) with scenarios {
   tray = "Tray_-09az".repeat(30)[..tray_size]
   paper = Text.from_chars("20#é:紙/A4.".repeat(30).char_list()[..paper_size])
-  with_tool(() => {
-    write_file("trays", "other = A4\n{tray} = {paper}\n")
-    outcome = run_command("'({front}, {back})@{tray}' -p {max(front, back)} -t trays")
+  with_trays("other = A4\n{tray} = {paper}\n", () => {
+    outcome = plan("({front}, {back})@{tray}", max(front, back))
     expect outcome.exit_code == 0 and outcome.stderr.is_empty()
     expect outcome.stdout.lines().map(line => line.words().list().join(" "))
       == ["Sheet Tray Front Back Paper", "1 {tray} {front} {back} {paper}"]
   })
 }
+
+// These are the trays that a generated Job may name.
+const job_trays = "upper = A4\nlower = A4\nby_pass = card\n"
 
 // `caret` is how far into `text` the mistake is.
 table Slip     | text: Str          | caret: Int | message: Str {
@@ -752,18 +740,17 @@ table Slip     | text: Str          | caret: Int | message: Str {
   no_comma     | "3 4"              | 2          | "expected a comma, *TIMES, @TRAY, /simplex, /duplex or )"
   second_sides | "3/duplex /duplex" | 9          | "this part is already simplex or duplex"
   other_sides  | "3/ both"          | 3          | "expected simplex or duplex after the /"
-  empty_set    | "[ ]"              | 2          | "expected a page number, last, blank, ( or ["
+  empty_set    | "[ ]"              | 2          | no_page
   wrong_kind   | "[3 )"             | 3          | "expected ] to close the set"
   stray_end    | "3]"               | 1          | "expected ) to close the group"
   blank_from   | "blank -3"         | 0          | "blank can't be an end of a range"
   blank_to     | "3- blank"         | 3          | "blank can't be an end of a range"
-  empty_part   | "3, ,4"            | 3          | "expected a page number, last, blank, ( or ["
+  empty_part   | "3, ,4"            | 3          | no_page
 }
 
 test "a mistake amid valid parts is pointed at" (earlier: Job, later: Job, is_on_new_line: Bool)
     with scenarios {
-  with_tool(() => {
-    write_file("trays", "upper = A4\nlower = A4\nby_pass = card\n")
+  with_trays(job_trays, () => {
     (above, start, place) = if is_on_new_line {
       ("({earlier.written()},\n", "", "line 2: ")
     } else {
@@ -787,8 +774,7 @@ test "a message leads to its mistake" (job: Job, above: LineCount, below: LineCo
 
   // Spacing and printable ASCII may be valid there, and an argument can't hold a NUL.
   strays: List<Char> = if c is '\0' | '\t' | '\n' | '\r' | '\u{c}' | ' '..='~' { [] } else { [c] }
-  with_tool(() => {
-    write_file("trays", "upper = A4\nlower = A4\nby_pass = card\n")
+  with_trays(job_trays, () => {
     for stray in strays + ['?', '\u{b}', '\u{ad}', '\u{200b}', '\u{2060}', '\u{fe0f}', '\u{feff}'] {
       text = "{"{line}\n".repeat(above)}{line}{stray}{"\n{line}".repeat(below)}1"
       [message, shown, caret] = plan(text).stderr.lines() else panic("a mistake takes three lines")
@@ -815,10 +801,9 @@ fn hidden_characters() -> List<Char> {
   found.keys()
 }
 
-fn run_arguments(arguments: [Text]) -> CommandResult { run_command(shlex.join(arguments)) }
-
 test "each hidden character that a message repeats is shown as U+FFFD" with scenarios {
-  with_tool(
+  with_trays(
+    three_trays,
     () => for chunk in hidden_characters().chunks(50) {
       pasted = Text.from_chars(chunk)
       marks = "\u{fffd}".repeat(chunk.size)
@@ -833,17 +818,15 @@ test "each hidden character that a message repeats is shown as U+FFFD" with scen
 
       // In an expression, LF ends the line and a tab is shown as a space.
       in_line = chunk.filter(c => c is not '\n' | '\t')
-      expect plan("é\t紙{Text.from_chars(in_line)}") == refused(
-        1,
-        "expected a page number, last, blank, ( or [\n  é 紙{"\u{fffd}".repeat(in_line.size)}\n  ^",
-      )
-    }
+      expect plan("é\t紙{Text.from_chars(in_line)}")
+        == refused(1, "{no_page}\n  é 紙{"\u{fffd}".repeat(in_line.size)}\n  ^")
+    },
   )
 }
 
 test "a control character is shown even at the end of an expression" with scenarios {
   end = each("\r", "\u{c}")
-  with_tool(() => {
+  with_trays(three_trays, () => {
     expect plan("0{end} \t")
       == refused(1, "there's no page 0: the document has pages 1 to 20\n  0\u{fffd}\n  ^")
     expect plan("0{end}") == plan("0{end} \t")
@@ -855,7 +838,8 @@ test "no message hides a character, wherever it's pasted" (choice: u16, position
     with scenarios {
   hidden = hidden_characters()
   valid: List<Text> = ["1@card, 2", "--pages", "2", "--trays", "trays", "--down", "upper"]
-  with_tool(
+  with_trays(
+    three_trays,
     () => for pasted in ["{hidden[Int(choice) % hidden.size]}", "\u{1b}[31m", "\u{a0}"] {
       for index, argument in valid {
         var arguments = copy valid
@@ -864,14 +848,13 @@ test "no message hides a character, wherever it's pasted" (choice: u16, position
         expect lines.size <= 1 or (lines.size == 3 and lines[2].trim() == "^")
         expect lines.all(line => not line.chars.any(c => hidden.has(c)))
       }
-    }
+    },
   )
 }
 
 test "a mistake after valid trays is given its line" (printer: Printer) with scenarios {
   valid = printer.written()
-  with_tool(() => {
-    write_file("trays", "{valid}Lower = tissue\nspare = A4\n")
+  with_trays("{valid}Lower = tissue\nspare = A4\n", () => {
     expect plan("1")
       == refused(1, "trays: line {valid.count("\n") + 1}: this tray is already listed")
   })
@@ -881,7 +864,8 @@ test "any bytes on one line get a plan, or that line's number" (printer: Printer
     with scenarios {
   valid = printer.written()
   damage = typed.filter(byte => byte != '\n')
-  with_tool(
+  with_trays(
+    three_trays,
     () => for start in ["", "# ", "spare = A4"] {
       write_file("trays", concat([valid, start, damage, "\n# The end\n"]))
       outcome = plan("1")
@@ -891,6 +875,6 @@ test "any bytes on one line get a plan, or that line's number" (printer: Printer
         expect outcome.exit_code == 1 and outcome.stdout.is_empty()
         expect outcome.stderr.starts_with("sheetplan: trays: line {valid.count("\n") + 1}: ")
       }
-    }
+    },
   )
 }
