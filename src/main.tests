@@ -1,32 +1,10 @@
 // These tests run the real main on a simulated machine.
-import shlex
 import unicode
-import server/scenarios { CommandResult, run_command, start_command, write_file }
-
-const three_trays = "upper = A4 plain\nlower = a4  Plain\ncard = A4 card stock\n"
-const slip_sheet_trays = "upper = A4 plain\nlower = A4 plain\ncard = A4 card\npink = A4 pink\n"
-
-const no_page = "expected a page number, last, blank, ( or ["
-
-// Runs `scene` on a machine whose file `trays` has these contents.
-fn with_trays(contents: [u8], scene: fn()) {
-  scenarios.run(main, autostart: false, files: [("trays", contents)], scene)
+import server/scenarios { run_command, start_command, write_file }
+import ./tests/command {
+  no_page, plan, printed, refused, run_arguments, slip_sheet_trays, three_trays, with_trays,
 }
-
-fn run_arguments(arguments: [Text]) -> CommandResult { run_command(shlex.join(arguments)) }
-
-// Asks for the plan of an expression, with the file `trays`.
-fn plan(text: Str, page_count: Int = 20, down: List<Text> = []) -> CommandResult {
-  var arguments: List<Text> = [text, "--pages", "{page_count}", "--trays", "trays"]
-  for name in down { arguments += ["--down", name] }
-  run_arguments(arguments)
-}
-
-fn printed(lines: Str) -> CommandResult { CommandResult { stdout: "{lines}\n" } }
-
-fn refused(exit_code: u8, message: Str) -> CommandResult {
-  CommandResult { exit_code, stderr: "sheetplan: {message}\n" }
-}
+import ./tests/model { Job, Load, Printer, Source, Spacing, Stock, expected_rows }
 
 test "the spec's job" with scenarios {
   with_trays(three_trays, () => {
@@ -492,160 +470,6 @@ test "a damaged expression gets a whole plan or a caret" (position: u8, typed: C
       expect outcome.stderr.lines().size == 3 and outcome.stderr.ends_with("^\n")
     }
   })
-}
-
-// The rest is a slow model of the spec, which calls none of the program's code.
-
-// These are all different papers, though each is close to another. `respelled` is the same paper.
-table Stock | usual: Str      | respelled: Str {
-  plain     | "A4 plain"      | "a4 PLAIN"
-  heavy     | "A4 plain 120"  | "a4 Plain 120"
-  bond      | "20# bond, w:8" | "20# BOND, W:8"
-  wide_bond | "20# bond, w:9" | "20# Bond, w:9"
-  creme     | "creme"         | "Creme"
-  accented  | "crème"         | "CRE\u{300}ME"
-}
-
-table Spacing | text: Str {
-  single      | " "
-  wide        | "  \t"
-  no_break    | "\u{a0}"
-}
-
-table LineEnd | text: Str {
-  lf          | "\n"
-  cr_lf       | "\r\n"
-  blank_line  | "\n \n"
-  comment     | "\n # upper = tissue\n"
-}
-
-type Source = upper | lower | by_pass
-
-// What's in one tray, and how its line is written.
-data Load { stock: Stock, is_respelled: Bool, spacing: Spacing, end: LineEnd }
-
-fn Load.paper(self) -> Str {
-  if @is_respelled { @stock.respelled } else { @stock.usual }
-}
-
-data Printer { loads: [Load; 3], default: Source, shouts_names: Bool }
-
-fn Printer.load(self, source: Source) -> Load { @loads[Int(source)] }
-
-// The file may have the names in capitals, though the expression never does.
-fn Printer.name(self, source: Source) -> Text {
-  if @shouts_names { source.name.upper_ascii() } else { source.name }
-}
-
-fn Printer.file_order(self) -> List<Source> { Source.all.sorted_by(source => source != @default) }
-
-fn Printer.written(self) -> Text {
-  lines = @file_order().map(source => {
-    load = @load(source)
-    line = " {@name(source)} = {load.paper()} "
-    "{line.replace(" ", load.spacing.text)}{load.end.text}"
-  })
-
-  lines.join("")
-}
-
-type Number = Int where 1 <= it <= 5
-type Copies = Int where 1 <= it <= 3
-
-type Job =
-  | page(Number)
-  | range(Number, Number)
-  | blank
-  | both(Job, Job)
-  | set(Job)
-  | repeat(Job, Copies)
-  | from_tray(Job, Source)
-  | with_sides(Job, is_simplex: Bool)
-
-fn Job.written(self) -> Text {
-  match self {
-    :page(number) => "{number}"
-    :range(from, to) => "{from}-{to}"
-    :blank => "blank"
-    :both(first, second) => "{first.written()}, {second.written()}"
-    :set(part) => "[{part.written()}]"
-    :repeat(part, copies) => "{part.grouped()}*{copies}"
-    :from_tray(part, source) => "{part.grouped()}@{source.name}"
-    :with_sides(part, is_simplex) =>
-      "{part.grouped()}/{if is_simplex { "simplex" } else { "duplex" }}"
-  }
-}
-
-fn Job.grouped(self) -> Text {
-  if self is :page(_) | :range(_, _) | :blank | :set(_) { @written() } else { "({@written()})" }
-}
-
-// A page or a blank. Its choices are none until some part around it makes them. `sets` names
-// each set that it's in, from the outermost, by the way to that set from the top of the job.
-data Side { text: Text, sets: List<Text> = [], source: Source? = none, is_simplex: Bool? = none }
-
-fn Job.sides(self, way: Str = "") -> List<Side> {
-  match self {
-    :page(number) => [Side { text: "{number}" }]
-    :blank => [Side { text: "blank" }]
-    :range(from, to) => {
-      var sides = List<Side>()
-      for number in min(from, to)..=max(from, to) { sides.push(Side { text: "{number}" }) }
-      if from <= to { sides } else { sides.reversed() }
-    }
-    :both(first, second) => first.sides("{way}<") + second.sides("{way}>")
-    :set(part) => part.sides("{way}[").map(side => Side { ..side, sets: ["{way}"] + side.sets })
-    :repeat(part, copies) =>
-      List.filled_by(copies, at => part.sides("{way}{at}")).flat_map(one => one)
-    :from_tray(part, source) =>
-      part.sides(way).map(side => Side { ..side, source: side.source else source })
-    :with_sides(part, is_simplex) =>
-      part.sides(way).map(side => Side { ..side, is_simplex: side.is_simplex else is_simplex })
-  }
-}
-
-fn Printer.source(self, side: Side) -> Source { side.source else @default }
-
-// A sheet would have come from this tray, and has none to come from instead.
-data NoTray { source: Source }
-
-fn Printer.working_source(self, usual: Source, down: [Source]) -> Source {
-  if not down.has(usual) { return usual }
-  for other in @file_order() {
-    if not down.has(other) and @load(other).stock == @load(usual).stock { return other }
-  }
-
-  fail NoTray { source: usual }
-}
-
-// Each run of duplex sides on one paper and in the same sets is cut into pairs.
-fn expected_rows(job: Job, printer: Printer, down: [Source]) -> List<Text> {
-  sides = job.sides()
-  outermost = Set.of(sides.filter_map(side => side.sets.first())).keys()
-  var rows: List<Text> = [
-    "Sheet{if outermost.is_empty() { "" } else { " Set" }} Tray Front Back Paper",
-  ]
-  for run in sides.chunks_by(
-    side => (printer.load(printer.source(side)).stock, side.is_simplex == true, side.sets)
-  ) {
-    for pair in run.chunks(if run[0].is_simplex == true { 1 } else { 2 }) {
-      source = printer.working_source(printer.source(pair[0]), down)
-      set = if outermost.is_empty() {
-        ""
-      } else if pair[0].sets.first() is some(way) {
-        " {(outermost.find(way) else panic("it's listed")) + 1}"
-      } else {
-        " -"
-      }
-
-      back = pair.get(1)?.text else "blank"
-      rows.push(
-        "{rows.size}{set} {printer.name(source)} {pair[0].text} {back} {printer.load(source).paper()}"
-      )
-    }
-  }
-
-  rows
 }
 
 fn expect_model_plan(job: Job, printer: Printer, down: List<Source> = []) {
