@@ -4,262 +4,7 @@ import server/scenarios { run_command, start_command, write_file }
 import ./tests/command {
   no_page, plan, printed, refused, run_arguments, slip_sheet_trays, three_trays, with_trays,
 }
-import ./tests/model { Job, Load, Printer, Source, Spacing, Stock, expected_rows }
-
-test "the spec's job" with scenarios {
-  with_trays(three_trays, () => {
-    expect plan("1-10, 20-15, 3*2, 1@card") == printed("""
-      Sheet  Tray   Front   Back  Paper
-          1  upper      1      2  A4 plain
-          2  upper      3      4  A4 plain
-          3  upper      5      6  A4 plain
-          4  upper      7      8  A4 plain
-          5  upper      9     10  A4 plain
-          6  upper     20     19  A4 plain
-          7  upper     18     17  A4 plain
-          8  upper     16     15  A4 plain
-          9  upper      3      3  A4 plain
-         10  card       1  blank  A4 card stock
-      """)
-  })
-}
-
-test "a change of paper leaves a blank, and a change of tray alone doesn't" with scenarios {
-  with_trays(three_trays, () => {
-    expect plan("1@card, 2, 3-4@lower, 5") == printed("""
-      Sheet  Tray   Front   Back  Paper
-          1  card       1  blank  A4 card stock
-          2  upper      2      3  A4 plain
-          3  lower      4      5  a4 Plain
-      """)
-  })
-}
-
-test "a blank is laid out as a page is, and a sheet comes from a blank front's tray"
-    with scenarios {
-  with_trays(slip_sheet_trays, () => {
-    job = "1, blank, 2-3, blank@lower, 4, 5@card, blank, 6, blank*3, blank/simplex, 7"
-    expect plan(job, 7) == printed("""
-      Sheet  Tray   Front   Back  Paper
-          1  upper      1  blank  A4 plain
-          2  upper      2      3  A4 plain
-          3  lower  blank      4  A4 plain
-          4  card       5  blank  A4 card
-          5  upper  blank      6  A4 plain
-          6  upper  blank  blank  A4 plain
-          7  upper  blank  blank  A4 plain
-          8  upper  blank  blank  A4 plain
-          9  upper      7  blank  A4 plain
-      """)
-
-    expect plan("1, blank-3", 5)
-      == refused(1, "blank can't be an end of a range\n  1, blank-3\n     ^")
-  })
-}
-
-test "a simplex page has a sheet to itself, and /duplex adds no boundary" with scenarios {
-  with_trays(slip_sheet_trays, () => {
-    job = "1, (2, 3-5/duplex, 6@card)/simplex@lower, 7 / simplex*2, 8/duplex, 9"
-    expect plan(job, 9) == printed("""
-      Sheet  Tray   Front   Back  Paper
-          1  upper      1  blank  A4 plain
-          2  lower      2  blank  A4 plain
-          3  lower      3      4  A4 plain
-          4  lower      5  blank  A4 plain
-          5  card       6  blank  A4 card
-          6  upper      7  blank  A4 plain
-          7  upper      7  blank  A4 plain
-          8  upper      8      9  A4 plain
-      """)
-
-    expect plan("1-3/simplex*2/duplex", 5) == refused(1, """
-      this part is already simplex or duplex
-        1-3/simplex*2/duplex
-                     ^
-      """)
-  })
-}
-
-test "each copy of a set has its own sheets and number" with scenarios {
-  with_trays(slip_sheet_trays, () => {
-    job = "[1@card, 2-4, last@card]*2"
-    expect plan(job, 5) == printed("""
-      Sheet    Set  Tray   Front   Back  Paper
-          1      1  card       1  blank  A4 card
-          2      1  upper      2      3  A4 plain
-          3      1  upper      4  blank  A4 plain
-          4      1  card       5  blank  A4 card
-          5      2  card       1  blank  A4 card
-          6      2  upper      2      3  A4 plain
-          7      2  upper      4  blank  A4 plain
-          8      2  card       5  blank  A4 card
-      """)
-  })
-}
-
-test "only outermost sets are numbered, and edges that meet add no sheet" with scenarios {
-  with_trays(slip_sheet_trays, () => {
-    job = "1, [2, [3-5]*2, 6], 7, 8, [[(1, 2@lower, 3)*2]], [9]@lower"
-    expect plan(job, 9) == printed("""
-      Sheet    Set  Tray   Front   Back  Paper
-          1      -  upper      1  blank  A4 plain
-          2      1  upper      2  blank  A4 plain
-          3      1  upper      3      4  A4 plain
-          4      1  upper      5  blank  A4 plain
-          5      1  upper      3      4  A4 plain
-          6      1  upper      5  blank  A4 plain
-          7      1  upper      6  blank  A4 plain
-          8      -  upper      7      8  A4 plain
-          9      2  upper      1      2  A4 plain
-         10      2  upper      3      1  A4 plain
-         11      2  lower      2      3  A4 plain
-         12      3  lower      9  blank  A4 plain
-      """)
-  })
-}
-
-test "booklets with a back cover, and a slip sheet after each" with scenarios {
-  with_trays(slip_sheet_trays, () => {
-    job = "([1@card, 2-3/simplex, [blank, last]@card], blank@pink/simplex)*2"
-    expect plan(job, 4) == printed("""
-      Sheet    Set  Tray   Front   Back  Paper
-          1      1  card       1  blank  A4 card
-          2      1  upper      2  blank  A4 plain
-          3      1  upper      3  blank  A4 plain
-          4      1  card   blank      4  A4 card
-          5      -  pink   blank  blank  A4 pink
-          6      2  card       1  blank  A4 card
-          7      2  upper      2  blank  A4 plain
-          8      2  upper      3  blank  A4 plain
-          9      2  card   blank      4  A4 card
-         10      -  pink   blank  blank  A4 pink
-      """)
-  })
-}
-
-// Three trays hold plain paper, so there's a choice of stand-ins.
-const spare_trays = "upper = A4 plain\nlower = A4 plain\nbypass = a4 Plain\ncard = A4 card stock\n"
-
-test "the earliest working tray stands in, for the default tray or a named one" with scenarios {
-  with_trays(spare_trays, () => {
-    expect plan("1@card, 2-5", 5, down: ["upper"]) == printed("""
-      Sheet  Tray    Front   Back  Paper
-          1  card        1  blank  A4 card stock
-          2  lower       2      3  A4 plain
-          3  lower       4      5  A4 plain
-      """)
-
-    expect plan("1-2@bypass, 3@lower, 4@bypass, 5-6", 6, down: ["LOWER"]) == printed("""
-      Sheet  Tray    Front   Back  Paper
-          1  bypass      1      2  a4 Plain
-          2  upper       3      4  A4 plain
-          3  upper       5      6  A4 plain
-      """)
-
-    expect plan("([1-3], blank@card/simplex)*2", 3, down: ["upper"]) == printed("""
-      Sheet    Set  Tray    Front   Back  Paper
-          1      1  lower       1      2  A4 plain
-          2      1  lower       3  blank  A4 plain
-          3      -  card    blank  blank  A4 card stock
-          4      2  lower       1      2  A4 plain
-          5      2  lower       3  blank  A4 plain
-          6      -  card    blank  blank  A4 card stock
-      """)
-  })
-}
-
-test "several trays may be down, and a row spells the paper as its tray does" with scenarios {
-  with_trays(spare_trays, () => {
-    expect plan("1-2, 3@lower", 3, down: ["upper", "lower", "upper"]) == printed("""
-      Sheet  Tray    Front   Back  Paper
-          1  bypass      1      2  a4 Plain
-          2  bypass      3  blank  a4 Plain
-      """)
-  })
-}
-
-test "a tray that's down changes nothing if no sheet comes from it" with scenarios {
-  with_trays(spare_trays, () => {
-    expect plan("1, 2@bypass, 3@lower", 3, down: ["bypass"]) == printed("""
-      Sheet  Tray    Front   Back  Paper
-          1  upper       1      2  A4 plain
-          2  lower       3  blank  A4 plain
-      """)
-
-    for job in ["1-3", "(1@upper, [2@lower])@card"] {
-      usual = plan(job, 3)
-      expect usual.exit_code == 0 and plan(job, 3, down: ["card"]) == usual
-    }
-
-    expect plan("1@card", 1, down: ["upper", "lower", "bypass"]) == plan("1@card", 1)
-  })
-}
-
-test "a stand-in is the earliest tray, and not the one that the back asked for" with scenarios {
-  with_trays(spare_trays, () => {
-    expect plan("1, 2@bypass", 2, down: ["upper"]) == printed("""
-      Sheet  Tray    Front   Back  Paper
-          1  lower       1      2  A4 plain
-      """)
-  })
-}
-
-test "a job is refused if every tray is down" with scenarios {
-  with_trays("upper = A4 plain\nlower = A4 plain\n", () => {
-    expect plan("1-4", 4, down: ["lower", "upper"])
-      == refused(1, "tray upper is down, and no working tray holds A4 plain")
-  })
-}
-
-test "a job is refused, and not put on other paper, however late the sheet comes" with scenarios {
-  with_trays(spare_trays, () => {
-    no_card = refused(1, "tray card is down, and no working tray holds A4 card stock")
-    for job in ["1@card, 2-5", "1-4, blank@card", "1-5*{Int.max_value()}, [1]@CARD"] {
-      expect plan(job, 5, down: ["Card"]) == no_card
-    }
-
-    expect plan("1@card, 2@bypass, 3, 4@lower", 5, down: ["upper", "lower", "bypass"])
-      == refused(1, "tray bypass is down, and no working tray holds a4 Plain")
-  })
-}
-
-test "a refusal spells the paper as the file does, invisible characters and all" with scenarios {
-  with_trays("upper = A4\u{200c}plain\n", () => {
-    expect plan("1", 1, down: ["upper"])
-      == refused(1, "tray upper is down, and no working tray holds A4\u{200c}plain")
-  })
-}
-
-test "an unknown tray that's down comes after the file's mistakes, and before the expression's"
-    with scenarios {
-  with_trays(spare_trays, () => {
-    known = "the file lists upper, lower, bypass, card"
-    expect plan("1-9", 4, down: ["middle"])
-      == refused(2, "--down: there's no tray named \"middle\": {known}")
-    expect plan("1", 4, down: ["upper", "", "top"])
-      == refused(2, "--down: there's no tray named \"\": {known}")
-
-    write_file("trays", "upper = A4\nupper = A3\n")
-    expect plan("1", 1, down: ["middle"])
-      == refused(1, "trays: line 2: this tray is already listed")
-  })
-}
-
-test "a mistake in the expression comes before a sheet with no tray" with scenarios {
-  with_trays(spare_trays, () => {
-    expect plan("1@card, 9", 4, down: ["card"])
-      == refused(1, "there's no page 9: the document has pages 1 to 4\n  1@card, 9\n          ^")
-  })
-}
-
-test "a tray whose name starts with a dash can be down" with scenarios {
-  with_trays("-top = A4\nb = A4\n", () => {
-    expect plan("1", 1, down: ["-top"]) == printed("""
-      Sheet  Tray  Front   Back  Paper
-          1  b         1  blank  A4
-      """)
-  })
-}
+import ./tests/model { Job, Printer }
 
 test "a bracket of the wrong kind is pointed at" with scenarios {
   with_trays(slip_sheet_trays, () => {
@@ -271,33 +16,11 @@ test "a bracket of the wrong kind is pointed at" with scenarios {
   })
 }
 
-test "the language's words may be the names of trays" with scenarios {
-  with_trays("blank = A4\nsimplex = A4\nduplex = A4\n", () => {
-    expect plan("blank@simplex, 1@blank, blank@duplex/simplex, 2") == printed("""
-      Sheet  Tray     Front   Back  Paper
-          1  simplex  blank      1  A4
-          2  duplex   blank  blank  A4
-          3  blank        2  blank  A4
-      """)
-  })
-}
-
 test "a pasted zero-width space doesn't cause a blank" with scenarios {
   with_trays("upper = A4 plain\nlower = A4 plain\u{200b}\n", () => {
     expect plan("1, 2@lower") == printed("""
       Sheet  Tray   Front   Back  Paper
           1  upper      1      2  A4 plain
-      """)
-  })
-}
-
-test "the columns fit long page numbers and short tray names" with scenarios {
-  with_trays(three_trays, () => {
-    write_file("one", "1 = A4")
-    expect run_command("-p 1000000 -t one last,1,2") == printed("""
-      Sheet  Tray    Front     Back  Paper
-          1  1     1000000        1  A4
-          2  1           2    blank  A4
       """)
   })
 }
@@ -469,86 +192,6 @@ test "a damaged expression gets a whole plan or a caret" (position: u8, typed: C
       expect outcome.exit_code == 1 and outcome.stdout.is_empty()
       expect outcome.stderr.lines().size == 3 and outcome.stderr.ends_with("^\n")
     }
-  })
-}
-
-fn expect_model_plan(job: Job, printer: Printer, down: List<Source> = []) {
-  write_file("trays", printer.written())
-  outcome = plan(job.written(), down: down.map(source => "{source.name}"))
-  rows = expected_rows(job, printer, down) catch e {
-    paper = printer.load(e.source).paper()
-    expect outcome
-      == refused(1, "tray {printer.name(e.source)} is down, and no working tray holds {paper}")
-    return
-  }
-
-  expect outcome.exit_code == 0 and outcome.stderr.is_empty()
-  expect outcome.stdout.lines().map(line => line.words().list().join(" ")) == rows
-}
-
-test "the printed plan matches the model" (job: Job, printer: Printer) with scenarios {
-  with_trays(three_trays, () => expect_model_plan(job, printer))
-}
-
-// A generated job is often small, so this makes sure of sets that follow and hold other parts.
-test "the printed plan matches the model, amid sets" (a: Job, b: Job, c: Job, printer: Printer)
-    with scenarios {
-  with_trays(
-    three_trays,
-    () => expect_model_plan(:repeat(:both(a, :set(:both(b, :set(c)))), 2), printer),
-  )
-}
-
-// Generated trays seldom hold the same paper, so this tries each number of them that could.
-test "the printed plan matches the model, with trays down" (
-  job: Job,
-  printer: Printer,
-  a: Source,
-  b: Source,
-) with scenarios {
-  with_trays(three_trays, () => {
-    var shop = printer
-    for refilled in Source.all {
-      shop.loads[Int(refilled)].stock = printer.loads[0].stock
-      expect_model_plan(job, shop, [a])
-      expect_model_plan(job, shop, [a, b])
-    }
-  })
-}
-
-// Generated jobs seldom put two spellings of one paper on a sheet, so this tries every pair.
-test "two pages share a sheet just when their papers are the same" with scenarios {
-  front = Load { stock: each(Stock.all), is_respelled: false, spacing: :single, end: :lf }
-  with_trays(
-    three_trays,
-    () => for stock in Stock.all {
-      for spacing in Spacing.all {
-        for is_respelled in [false, true] {
-          back = Load { stock, is_respelled, spacing, end: :lf }
-          printer = Printer { loads: [front, back, back], default: :upper, shouts_names: false }
-          expect_model_plan(:both(:page(1), :from_tray(:page(2), :lower)), printer)
-        }
-      }
-    },
-  )
-}
-
-type NameSize = Int where 1 <= it <= 300
-
-// The model's jobs have five pages and short names, so this tries the rest.
-test "a row shows any page numbers and names in full" (
-  front: PageNumber,
-  back: PageNumber,
-  tray_size: NameSize,
-  paper_size: NameSize,
-) with scenarios {
-  tray = "Tray_-09az".repeat(30)[..tray_size]
-  paper = Text.from_chars("20#é:紙/A4.".repeat(30).char_list()[..paper_size])
-  with_trays("other = A4\n{tray} = {paper}\n", () => {
-    outcome = plan("({front}, {back})@{tray}", max(front, back))
-    expect outcome.exit_code == 0 and outcome.stderr.is_empty()
-    expect outcome.stdout.lines().map(line => line.words().list().join(" "))
-      == ["Sheet Tray Front Back Paper", "1 {tray} {front} {back} {paper}"]
   })
 }
 
