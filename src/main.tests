@@ -1,10 +1,30 @@
 // The command line, and how the command ends. Its other tests are in tests/, by subject.
 import server/scenarios { run_command, start_command, write_file }
-import ./tests/command { refused, three_trays, with_trays }
+import ./tests/command { printed, refused, three_trays, with_trays }
+
+test "the help shows each form of an expression, and each option" with scenarios {
+  with_trays(three_trays, () => {
+    expect run_command("--help") == printed("""
+      usage: sheetplan [options] EXPRESSION
+      Plans a two-sided print job, sheet by sheet. An expression such as '1@card, 2-10, (20-15,
+      last)*2' lists pages and ranges. The part blank takes up one side and prints nothing. (...)
+      groups parts, and [...] makes them a set, which shares no sheet with anything else, as in
+      '[1-3]*25'. After a part, *N repeats it, @TRAY chooses its tray, /simplex gives each of its pages
+      a sheet to itself, and /duplex lets them share one, as they do by default.
+        EXPRESSION         the pages to print, in order
+        -p, --pages COUNT  how many pages the document has (at least 1) (required)
+        -t, --trays FILE   lines such as "upper = A4 plain"; the first is the default tray (required)
+        --down TRAY        a tray that's down; the first other with its paper is used (can be repeated)
+        -h, --help
+      """)
+  })
+}
 
 test "a wrong command line or an unreadable file exits with 2" with scenarios {
   with_trays(three_trays, () => {
     expect run_command("1 -p 1 -t x") == refused(2, "x: no such file or folder")
+    expect run_command("1 --pages 1 --trays missing.txt")
+      == refused(2, "missing.txt: no such file or folder")
     for arguments in [
       "1 -p 0 -t trays",
       "1 -t trays",
@@ -14,11 +34,6 @@ test "a wrong command line or an unreadable file exits with 2" with scenarios {
     ] {
       outcome = run_command(arguments)
       expect outcome.exit_code == 2 and outcome.stdout.is_empty()
-    }
-
-    help = run_command("--help").stdout
-    for form in ["@TRAY", "[...]", "blank", "/simplex", "/duplex", "--down TRAY"] {
-      expect help.contains(form)
     }
   })
 }

@@ -2,7 +2,7 @@
 import unicode
 import server/scenarios
 import ./command {
-  no_page, plan, printed, refused, run_arguments, slip_sheet_trays, three_trays, with_trays,
+  no_page, plan, refused, run_arguments, shop_trays, slip_sheet_trays, three_trays, with_trays,
 }
 import ./model { Job }
 
@@ -42,6 +42,13 @@ test "the caret is under the mistake, whatever is around it" with scenarios {
     expect plan("1,\n") == refused(1, "line 2: {no_page}\n  \n  ^")
     expect plan("1,\r\n\t2,,\r\n3") == refused(1, "line 2: {no_page}\n   2,,\n     ^")
     expect plan("1,é\u{1b}[31m") == refused(1, "{no_page}\n  1,é\u{fffd}[31m\n    ^")
+  })
+}
+
+test "a page past the end is given its line" with scenarios {
+  with_trays(shop_trays, () => {
+    expect plan("1-10,\n15-21")
+      == refused(1, "line 2: there's no page 21: the document has pages 1 to 20\n  15-21\n     ^")
   })
 }
 

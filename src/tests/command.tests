@@ -4,7 +4,8 @@ import server/scenarios { CommandResult, run_command }
 import ../main
 
 pub const three_trays = "upper = A4 plain\nlower = a4  Plain\ncard = A4 card stock\n"
-pub const slip_sheet_trays = "upper = A4 plain\nlower = A4 plain\ncard = A4 card\npink = A4 pink\n"
+pub const shop_trays = "upper = A4 plain\nlower = A4 plain\ncard = A4 card\n"
+pub const slip_sheet_trays = "{shop_trays}pink = A4 pink\n"
 
 pub const no_page = "expected a page number, last, blank, ( or ["
 

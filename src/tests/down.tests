@@ -1,6 +1,6 @@
 // Jobs that are planned, or refused, while trays are down.
 import server/scenarios { write_file }
-import ./command { plan, printed, refused, with_trays }
+import ./command { plan, printed, refused, shop_trays, with_trays }
 
 // Three trays hold plain paper, so there's a choice of stand-ins.
 const spare_trays = "upper = A4 plain\nlower = A4 plain\nbypass = a4 Plain\ncard = A4 card stock\n"
@@ -94,6 +94,13 @@ test "a job is refused, and not put on other paper, however late the sheet comes
 
     expect plan("1@card, 2@bypass, 3, 4@lower", 5, down: ["upper", "lower", "bypass"])
       == refused(1, "tray bypass is down, and no working tray holds a4 Plain")
+  })
+}
+
+test "none of 5,000 sets is printed if the sheet after them has no tray" with scenarios {
+  with_trays(shop_trays, () => {
+    expect plan("[1-4]*5000, 1@card", 4, down: ["card"])
+      == refused(1, "tray card is down, and no working tray holds A4 card")
   })
 }
 

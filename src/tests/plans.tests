@@ -1,6 +1,6 @@
 // The plans that the command prints: their sheets, their sets and their columns.
 import server/scenarios { run_command, write_file }
-import ./command { plan, printed, refused, slip_sheet_trays, three_trays, with_trays }
+import ./command { plan, printed, refused, shop_trays, slip_sheet_trays, three_trays, with_trays }
 import ../selection { PageNumber }
 
 test "the spec's job" with scenarios {
@@ -21,6 +21,24 @@ test "the spec's job" with scenarios {
   })
 }
 
+test "a cover from card stock, and then ranges and a repeat" with scenarios {
+  with_trays(shop_trays, () => {
+    expect plan("1@card, 2-10, 20-15, 3*2") == printed("""
+      Sheet  Tray   Front   Back  Paper
+          1  card       1  blank  A4 card
+          2  upper      2      3  A4 plain
+          3  upper      4      5  A4 plain
+          4  upper      6      7  A4 plain
+          5  upper      8      9  A4 plain
+          6  upper     10     20  A4 plain
+          7  upper     19     18  A4 plain
+          8  upper     17     16  A4 plain
+          9  upper     15      3  A4 plain
+         10  upper      3  blank  A4 plain
+      """)
+  })
+}
+
 test "a change of paper leaves a blank, and a change of tray alone doesn't" with scenarios {
   with_trays(three_trays, () => {
     expect plan("1@card, 2, 3-4@lower, 5") == printed("""
@@ -28,6 +46,20 @@ test "a change of paper leaves a blank, and a change of tray alone doesn't" with
           1  card       1  blank  A4 card stock
           2  upper      2      3  A4 plain
           3  lower      4      5  a4 Plain
+      """)
+  })
+}
+
+test "the innermost tray wins, and repeats multiply" with scenarios {
+  with_trays(shop_trays, () => {
+    expect plan("(1, 2@CARD, 03)@lower,\n\t4*2*3", 4) == printed("""
+      Sheet  Tray   Front   Back  Paper
+          1  lower      1  blank  A4 plain
+          2  card       2  blank  A4 card
+          3  lower      3      4  A4 plain
+          4  upper      4      4  A4 plain
+          5  upper      4      4  A4 plain
+          6  upper      4  blank  A4 plain
       """)
   })
 }
@@ -152,6 +184,16 @@ test "the columns fit long page numbers and short tray names" with scenarios {
       Sheet  Tray    Front     Back  Paper
           1  1     1000000        1  A4
           2  1           2    blank  A4
+      """)
+  })
+}
+
+test "a range can run down from the last of a million pages" with scenarios {
+  with_trays("1 = 20# bond\n", () => {
+    expect run_command("-p 1000000 -t trays 'last-999999, 1'") == printed("""
+      Sheet  Tray    Front     Back  Paper
+          1  1     1000000   999999  20# bond
+          2  1           1    blank  20# bond
       """)
   })
 }

@@ -12,6 +12,19 @@ test "a pasted zero-width space doesn't cause a blank" with scenarios {
   })
 }
 
+test "an accent makes a paper different, but the way that it's typed doesn't" with scenarios {
+  contents =
+    "\u{feff}upper = A4  Crème\r\n\r\nlower = a4 cre\u{300}me\u{200b}\r\nside = A4 creme\r\n"
+  with_trays(contents, () => {
+    expect plan("1, 2@lower, 3, 4@side", 4) == printed("""
+      Sheet  Tray   Front   Back  Paper
+          1  upper      1      2  A4 Crème
+          2  upper      3  blank  A4 Crème
+          3  side       4  blank  A4 creme
+      """)
+  })
+}
+
 test "commas and comments that only look like slips keep their plan" with scenarios {
   comments = "# 1 = A3 = old\n#upper = A3\n#10 envelopes go in bypass\n"
   with_trays("{comments}1 = A4 plain\nbypass = envelope #10", () => {
@@ -50,10 +63,25 @@ test "a tray that's numbered with a # is refused, and not taken for a comment" w
   })
 }
 
+test "a numbered tray with a zero-width space before its = is a comment" with scenarios {
+  with_trays("#1\u{200b} = A4\nbypass = card\n", () => {
+    expect plan("1-2") == printed("""
+      Sheet  Tray    Front   Back  Paper
+          1  bypass      1      2  card
+      """)
+  })
+}
+
 test "two trays on one line are refused, and not taken for one" with scenarios {
   with_trays("upper = A4\nlower = A4card = A4 card\n", () => {
     expect plan("1, 2@lower", 2)
       == refused(1, "trays: line 2: a line has just one tray, and a paper's name can't have a =")
+  })
+}
+
+test "a tray can't be listed again in another case" with scenarios {
+  with_trays("upper = A4\n\nUPPER = A3\n", () => {
+    expect plan("1", 1) == refused(1, "trays: line 3: this tray is already listed")
   })
 }
 
