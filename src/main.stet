@@ -2,6 +2,8 @@
 //
 // Checks the tray file, the whole expression and that every sheet has a tray to come from, and only
 // then prints the plan.
+part proofs/main
+
 import cli
 import io
 import ./duplex { Sheet, Sheets }
@@ -88,56 +90,6 @@ fn write_plan(
 
 fn print_plan(take rows: Rows, down: Outage, columns: report.Columns) {
   io.with_stdout(add => write_plan(rows, down, columns, add))
-}
-
-// Whether these are the rows and columns that a command line and a tray file's bytes ask for.
-spec fn is_plan_for(
-  options: Options,
-  tray_bytes: [u8],
-  loaded: Trays,
-  plan: [(Sheet, Int?)],
-  columns: report.Columns,
-) -> Bool {
-  tray_text = tray_bytes.utf8() else return false
-  pages = grammar.meaning(options.expression, options.page_count, loaded) else return false
-  trays.lists(tray_text.lines(), loaded.listed())
-    and plan == sets.numbered(duplex.layout(pages), depth: 0, begun: 0)
-    and columns.has_set == pages.has(:edge(:set_start))
-}
-
-spec fn can_be_printed(plan: [(Sheet, Int?)], page_count: Int, loaded: Trays) -> Bool {
-  every page in plan.flat_map(row => duplex.sides(row.0)) {
-    selection.can_be_printed(page, page_count, loaded)
-  }
-}
-
-// Whether each sheet comes from the tray that's chosen for it while these trays are down.
-spec fn works_around(down: Outage, names: [Text], loaded: Trays, plan: [(Sheet, Int?)]) -> Bool {
-  every row in plan {
-    down.source(row.0.front.tray) is some(source)
-      and outage.chosen_source(row.0.front.tray, names, loaded) == source
-  }
-}
-
-proof fn fronts_have_sources(
-  plan: [(Sheet, Int?)],
-  down: Outage,
-  names: [Text],
-  page_count: Int,
-  loaded: Trays,
-) {
-  require can_be_printed(plan, page_count, loaded)
-  require every tray in loaded.listed() {
-    down.source(tray) == outage.chosen_source(tray, names, loaded)
-  }
-
-  require every row in plan {
-    outage.chosen_source(row.0.front.tray, names, loaded) is not none
-  }
-
-  claim works_around(down, names, loaded, plan)
-
-  prove every row in plan { duplex.sides(row.0).has(row.0.front) }
 }
 
 fn main() -> u8 {

@@ -1,4 +1,6 @@
 // Which trays are down, and which trays stand in for them.
+part proofs/outage
+
 import unicode
 import ./duplex { Laid, layout }
 import ./selection { Item, Pages, first_tray_in }
@@ -66,108 +68,4 @@ pub fn Outage.first_stranded(self, take pages: Pages) -> Frozen<Tray>? {
   claim result == first_tray_in((old pages).remaining(), tray => @source(tray) is none)
 
   pages.first_tray_where(tray => @source(tray) is none)
-}
-
-spec fn is_named(tray: Tray, name: Str) -> Bool { tray.name.lower_ascii() == name.lower_ascii() }
-
-pub spec fn is_down(tray: Tray, names: [Text]) -> Bool { names.any(name => is_named(tray, name)) }
-
-// This goes by the papers that the file names, and not by the keys that the code compares.
-pub spec fn same_paper(a: Tray, b: Tray) -> Bool {
-  unicode.name_key(as_seen(a.paper)) == unicode.name_key(as_seen(b.paper))
-}
-
-// Where a sheet that asks for `tray` has to come from, straight from the names after --down.
-pub spec fn chosen_source(tray: Frozen<Tray>, names: [Text], trays: Trays) -> Frozen<Tray>? {
-  if is_down(tray.value, names) { stand_in(tray.value, names, trays) } else { tray }
-}
-
-spec fn stand_in(tray: Tray, names: [Text], trays: Trays) -> Frozen<Tray>? {
-  trays.listed()
-    .first_where(other => not is_down(other.value, names) and same_paper(other.value, tray))
-}
-
-pub proof fn never_draws_on_a_down_tray_or_the_wrong_paper(
-  tray: Frozen<Tray>,
-  names: [Text],
-  trays: Trays,
-) {
-  require trays.listed().has(tray)
-  claim if chosen_source(tray, names, trays) is some(source) {
-    not is_down(source.value, names)
-      and same_paper(source.value, tray.value)
-      and trays.listed().has(source)
-  }
-}
-
-// The tray of the first of these sheets that has none to come from.
-pub spec fn first_stranded_sheet(laid: [Laid], names: [Text], trays: Trays) -> Frozen<Tray>? {
-  first = try laid.first()
-  if first is :sheet(sheet) and chosen_source(sheet.front.tray, names, trays) is none {
-    sheet.front.tray
-  } else {
-    first_stranded_sheet(laid[1..], names, trays)
-  }
-}
-
-// A back has its front's paper, so the tray that serves the front would serve the back too.
-pub proof fn the_first_stranded_page_is_a_front(
-  items: [Item],
-  down: Outage,
-  names: [Text],
-  trays: Trays,
-) {
-  require every item in items {
-    if item is :page(page) { trays.listed().has(page.tray) }
-  }
-
-  require every tray in trays.listed() { down.source(tray) == chosen_source(tray, names, trays) }
-  claim first_tray_in(items, tray => down.source(tray) is none)
-    == first_stranded_sheet(layout(items), names, trays)
-
-  if items.size >= 1 {
-    the_first_stranded_page_is_a_front(items[1..], down, names, trays)
-  }
-
-  if items.size >= 2 {
-    the_first_stranded_page_is_a_front(items[2..], down, names, trays)
-    if items[0] is :page(front) and items[1] is :page(back) {
-      the_same_paper_has_a_source(front.tray, back.tray, names, trays)
-    }
-  }
-}
-
-proof fn the_same_paper_has_a_source(
-  a: Frozen<Tray>,
-  b: Frozen<Tray>,
-  names: [Text],
-  trays: Trays,
-) {
-  require trays.listed().has(a)
-  claim if same_paper(a.value, b.value) and chosen_source(a, names, trays) is not none {
-    chosen_source(b, names, trays) is not none
-  }
-
-  never_draws_on_a_down_tray_or_the_wrong_paper(a, names, trays)
-}
-
-pub proof fn no_row_is_stranded(laid: [Laid], depth: Int, begun: Int, names: [Text], trays: Trays) {
-  require first_stranded_sheet(laid, names, trays) is none
-  claim every row in sets.numbered(laid, depth, begun) {
-    chosen_source(row.0.front.tray, names, trays) is not none
-  }
-}
-
-// A job that takes no sheet from a tray that's down isn't refused, and none of its sheets moves.
-pub proof fn an_unused_tray_changes_nothing(laid: [Laid], names: [Text], trays: Trays) {
-  require every one in laid {
-    if one is :sheet(sheet) { not is_down(sheet.front.tray.value, names) }
-  }
-
-  claim first_stranded_sheet(laid, names, trays) is none
-  claim every one in laid {
-    if one is :sheet(sheet) {
-      chosen_source(sheet.front.tray, names, trays) == sheet.front.tray
-    }
-  }
 }
