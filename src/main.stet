@@ -6,12 +6,12 @@ part proofs/main
 
 import cli
 import io
-import ./duplex { Sheet, Sheets }
+import ./duplex { Sheets }
 import ./expression
 import ./grammar
 import ./outage { Outage }
 import ./report
-import ./sets { Rows }
+import ./sets { ExactRow, Rows }
 import ./selection { Choices, PageNumber, Pages }
 import ./trays { Tray, Trays }
 
@@ -69,9 +69,9 @@ fn write_plan(
     if write_line.calls.size == 0 {
       line == columns.heading()
     } else {
-      plan.get(write_line.calls.size - 1) is some((sheet, set))
-        and down.source(sheet.front.tray) is some(tray)
-        and line == columns.sheet_row(write_line.calls.size, set, tray.value, sheet)
+      plan.get(write_line.calls.size - 1) is some(row)
+        and down.source(row.sheet.front.tray) is some(tray)
+        and line == columns.sheet_row(write_line.calls.size, row.set, tray.value, row.sheet)
     }
   }
 
@@ -79,12 +79,12 @@ fn write_plan(
 
   write_line(columns.heading(), add)
   var number = 0
-  while rows.next() is some((sheet, set)) {
+  while rows.next() is some(row) {
     invariant 0 <= number <= plan.size and rows.remaining() == plan[number..]
 
     number += 1
-    tray = down.source(sheet.front.tray) else panic("a job with a stranded sheet was refused")
-    write_line(columns.sheet_row(number, set, tray.value, sheet), add)
+    tray = down.source(row.sheet.front.tray) else panic("a job with a stranded sheet was refused")
+    write_line(columns.sheet_row(number, row.set, tray.value, row.sheet), add)
   }
 }
 
@@ -165,14 +165,14 @@ fn main() -> u8 {
   )
   spec items = selection.requested(wanted.selection, defaults)
   proof duplex.keeps_every_page_in_order(items)
-  proof sets.adds_no_page(duplex.layout(items), 0, 0)
+  proof sets.adds_no_page(duplex.layout(items), depth: 0, begun: 0)
   pages = Pages(wanted.selection, loaded.default)
   proof outage.the_first_stranded_page_is_a_front(items, down, names, loaded)
   if down.first_stranded(pages) is some(tray) { return refuse_stranded(tray) }
 
-  proof outage.no_row_is_stranded(duplex.layout(items), 0, 0, names, loaded)
+  proof outage.no_row_is_stranded(duplex.layout(items), depth: 0, begun: 0, names, loaded)
   proof fronts_have_sources(
-    sets.numbered(duplex.layout(items), 0, 0),
+    sets.numbered(duplex.layout(items)),
     down,
     names,
     options.page_count,

@@ -86,8 +86,8 @@ proof fn the_same_paper_has_a_source(
 
 pub proof fn no_row_is_stranded(laid: [Laid], depth: Int, begun: Int, names: [Text], trays: Trays) {
   require first_stranded_sheet(laid, names, trays) is none
-  claim every row in sets.numbered(laid, depth, begun) {
-    chosen_source(row.0.front.tray, names, trays) is not none
+  claim every row in sets.numbered_from(laid, depth, begun) {
+    chosen_source(row.sheet.front.tray, names, trays) is not none
   }
 }
 
