@@ -12,7 +12,7 @@ import ./grammar
 import ./outage { Outage }
 import ./report
 import ./sets { ExactRow, Rows }
-import ./selection { Choices, PageNumber, Pages }
+import ./selection { Choices, PageNumber, Pages, Selection }
 import ./trays { Tray, Trays }
 
 // Plans a two-sided print job, sheet by sheet. An expression such as '1@card, 2-10, (20-15,
@@ -159,25 +159,10 @@ fn main() -> u8 {
     return Failure.mistake.report(report.point_at(e, options.expression))
   }
 
-  spec defaults = Choices { tray: loaded.default }
-  proof selection.requests_only_real_pages_and_trays(
-    wanted.selection, defaults, options.page_count, loaded,
-  )
-  spec items = selection.requested(wanted.selection, defaults)
-  proof duplex.keeps_every_page_in_order(items)
-  proof sets.adds_no_page(duplex.layout(items), depth: 0, begun: 0)
+  proof every_sheet_is_accounted_for(wanted.selection, down, names, options.page_count, loaded)
   pages = Pages(wanted.selection, loaded.default)
-  proof outage.the_first_stranded_page_is_a_front(items, down, names, loaded)
   if down.first_stranded(pages) is some(tray) { return refuse_stranded(tray) }
 
-  proof outage.no_row_is_stranded(duplex.layout(items), depth: 0, begun: 0, names, loaded)
-  proof fronts_have_sources(
-    sets.numbered(duplex.layout(items)),
-    down,
-    names,
-    options.page_count,
-    loaded,
-  )
   rows = Rows(Sheets(pages))
   print_plan(rows, down, report.Columns(options.page_count, loaded, wanted.has_set)) catch e {
     return Failure.lost_output.report("the plan is incomplete: {e.unquoted()}")

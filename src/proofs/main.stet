@@ -30,6 +30,38 @@ spec fn works_around(down: Outage, names: [Text], loaded: Trays, plan: [ExactRow
   }
 }
 
+// Searching a job's pages finds the first sheet that has no tray to come from. If there's none,
+// every sheet of the plan has real pages, and a tray that serves.
+proof fn every_sheet_is_accounted_for(
+  job: Selection,
+  down: Outage,
+  names: [Text],
+  page_count: Int,
+  loaded: Trays,
+) {
+  require selection.is_within(job, page_count, loaded)
+  require every tray in loaded.listed() {
+    down.source(tray) == outage.chosen_source(tray, names, loaded)
+  }
+
+  spec defaults = Choices { tray: loaded.default }
+  spec items = selection.requested(job, defaults)
+  spec laid = duplex.layout(items)
+  spec stranded = outage.first_stranded_sheet(laid, names, loaded)
+  claim selection.first_tray_in(items, tray => down.source(tray) is none) == stranded
+  claim can_be_printed(sets.numbered(laid), page_count, loaded)
+  claim if stranded is none { works_around(down, names, loaded, sets.numbered(laid)) }
+
+  selection.requests_only_real_pages_and_trays(job, defaults, page_count, loaded)
+  duplex.keeps_every_page_in_order(items)
+  sets.adds_no_page(laid, depth: 0, begun: 0)
+  outage.the_first_stranded_page_is_a_front(items, down, names, loaded)
+  if stranded is none {
+    outage.no_row_is_stranded(laid, depth: 0, begun: 0, names, loaded)
+    fronts_have_sources(sets.numbered(laid), down, names, page_count, loaded)
+  }
+}
+
 proof fn fronts_have_sources(
   plan: [ExactRow],
   down: Outage,
