@@ -1,7 +1,6 @@
 // Lays pages out on the two sides of sheets.
-import unicode
 import ./selection { Edge, Item, Page, Pages }
-import ./trays { as_seen }
+import ./trays { same_paper }
 
 // A sheet asks for its front page's tray. A back that's none stays blank.
 pub data Sheet { front: Page, back: Page? }
@@ -69,12 +68,9 @@ pub spec fn layout(items: [Item]) -> [Laid] {
 }
 
 spec fn belong_together(front: Page, back: Page) -> Bool {
-  front.sides != :simplex and back.sides != :simplex and same_paper(front, back)
-}
-
-// This goes by the papers that the file names, and not by the keys that the code compares.
-pub spec fn same_paper(a: Page, b: Page) -> Bool {
-  unicode.name_key(as_seen(a.tray.paper)) == unicode.name_key(as_seen(b.tray.paper))
+  front.sides != :simplex
+    and back.sides != :simplex
+    and same_paper(front.tray.value, back.tray.value)
 }
 
 pub spec fn sides(sheet: Sheet) -> [Page] {
@@ -100,7 +96,9 @@ pub proof fn keeps_every_page_in_order(items: [Item]) {
 
 pub proof fn never_prints_on_the_wrong_paper(items: [Item]) {
   claim every laid in layout(items) {
-    if laid is :sheet(sheet) and sheet.back is some(back) { same_paper(sheet.front, back) }
+    if laid is :sheet(sheet) and sheet.back is some(back) {
+      same_paper(sheet.front.tray.value, back.tray.value)
+    }
   }
 }
 
@@ -125,7 +123,7 @@ pub proof fn never_wastes_a_back(items: [Item]) {
     if laid[at - 1] is :sheet(sheet) and sheet.back is none and laid[at] is :sheet(next) {
       sheet.front.sides is :simplex
         or next.front.sides is :simplex
-        or not same_paper(sheet.front, next.front)
+        or not same_paper(sheet.front.tray.value, next.front.tray.value)
     }
   }
 }

@@ -1,11 +1,10 @@
 // Which trays are down, and which trays stand in for them.
 part proofs/outage
 
-import unicode
 import ./duplex { Laid, layout }
 import ./selection { Item, Pages, first_tray_in }
 import ./sets
-import ./trays { Tray, Trays, as_seen }
+import ./trays { Tray, Trays, same_paper }
 
 pub type Outage {
   down: Set<Text>,                         // the names, as the file spells them

@@ -29,6 +29,11 @@ pub fn Tray.new(name: Str, paper: Str) -> Tray {
   Tray { name, paper: spaced, paper_key: unicode.name_key(as_seen(spaced)) }
 }
 
+// This goes by the papers that the file names, and not by the keys that the code compares.
+pub spec fn same_paper(a: Tray, b: Tray) -> Bool {
+  unicode.name_key(as_seen(a.paper)) == unicode.name_key(as_seen(b.paper))
+}
+
 // The keys are the names in lower case, in the order of the file.
 pub type Trays { by_name: Map<Text, Frozen<Tray>>, pub readonly default: Frozen<Tray> }
   claim every key, tray in @by_name { key == tray.name.lower_ascii() }

@@ -5,11 +5,6 @@ spec fn is_named(tray: Tray, name: Str) -> Bool { tray.name.lower_ascii() == nam
 
 pub spec fn is_down(tray: Tray, names: [Text]) -> Bool { names.any(name => is_named(tray, name)) }
 
-// This goes by the papers that the file names, and not by the keys that the code compares.
-pub spec fn same_paper(a: Tray, b: Tray) -> Bool {
-  unicode.name_key(as_seen(a.paper)) == unicode.name_key(as_seen(b.paper))
-}
-
 // Where a sheet that asks for `tray` has to come from, straight from the names after --down.
 pub spec fn chosen_source(tray: Frozen<Tray>, names: [Text], trays: Trays) -> Frozen<Tray>? {
   if is_down(tray.value, names) { stand_in(tray.value, names, trays) } else { tray }
