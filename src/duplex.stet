@@ -1,5 +1,5 @@
 // Lays pages out on the two sides of sheets.
-import ./selection { Edge, Item, Page, Pages }
+import ./selection { Edge, Item, Page, Items }
 import ./trays { same_paper }
 
 // A sheet asks for its front page's tray. A back that's none stays blank.
@@ -8,14 +8,14 @@ pub data Sheet { front: Page, back: Page? }
 // The edges of sets keep their places, between sheets.
 pub type Laid = sheet(Sheet) | edge(Edge)
 
-// Lays out some pages, one sheet or edge at a time. `waiting` is the next edge or the next front.
-pub type Sheets { waiting: Item?, pages: Pages }
+// Lays out some items, one sheet or edge at a time. `waiting` is the next edge or the next front.
+pub type Sheets { waiting: Item?, items: Items }
 
-pub fn Sheets.new(take pages: Pages) -> Sheets {
-  claim result.remaining() == layout((old pages).remaining())
+pub fn Sheets.new(take items: Items) -> Sheets {
+  claim result.remaining() == layout((old items).remaining())
 
-  waiting = pages.next()
-  Sheets { waiting, pages }
+  waiting = items.next()
+  Sheets { waiting, items }
 }
 
 pub Sheets is Iterator {
@@ -28,14 +28,14 @@ pub Sheets is Iterator {
     front = match try @waiting.take() {
       :page(page) => page
       :edge(edge) => {
-        @waiting = @pages.next()
+        @waiting = @items.next()
         return :edge(edge)
       }
     }
 
-    following = @pages.next()
+    following = @items.next()
     if following is some(:page(back)) and can_share(front, back) {
-      @waiting = @pages.next()
+      @waiting = @items.next()
       return :sheet(Sheet { front, back })
     }
 
@@ -52,7 +52,7 @@ fn can_share(front: Page, back: Page) -> Bool {
 
 pub spec fn Sheets.remaining(self) -> [Laid] {
   first = @waiting else return []
-  layout([first] + @pages.remaining())
+  layout([first] + @items.remaining())
 }
 
 pub spec fn layout(items: [Item]) -> [Laid] {
@@ -73,7 +73,7 @@ spec fn belong_together(front: Page, back: Page) -> Bool {
     and same_paper(front.tray.value, back.tray.value)
 }
 
-pub spec fn sides(sheet: Sheet) -> [Page] {
+pub spec fn pages_on(sheet: Sheet) -> [Page] {
   if sheet.back is some(back) { [sheet.front, back] } else { [sheet.front] }
 }
 
@@ -104,7 +104,7 @@ pub proof fn never_prints_on_the_wrong_paper(items: [Item]) {
 
 pub proof fn never_shares_a_simplex_sheet(items: [Item]) {
   claim every laid in layout(items) {
-    if laid is :sheet(sheet) and sides(sheet).any(page => page.sides is :simplex) {
+    if laid is :sheet(sheet) and pages_on(sheet).any(page => page.sides is :simplex) {
       sheet.back is none
     }
   }

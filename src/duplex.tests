@@ -17,7 +17,7 @@ fn shown(sources: [Source]) -> List<Text> {
     parts.push(Frozen.of(:from_tray(Frozen.of(page), source.tray())))
   }
 
-  Sheets(Pages(:sequence(parts), Source.upper.tray())).map(laid => {
+  Sheets(Items(:sequence(parts), Source.upper.tray())).map(laid => {
     :sheet(sheet) = laid else panic("the job has no set")
     back = if sheet.back is some(page) { "{page.number else 0}" } else { "-" }
     "{sheet.front.tray.name} {sheet.front.number else 0}/{back}"

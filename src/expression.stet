@@ -33,9 +33,9 @@ pub data Parsed { selection: Selection, has_set: Bool }
 // Open groups are kept in a list and not on the call stack, so they can nest to any depth.
 pub fn parse(text: Str, page_count: PageNumber, trays: Trays) -> Parsed {
   claim match grammar.meaning(text, page_count, trays) {
-    some(pages) => succeeds
-      and requested(result.selection, Choices { tray: trays.default }) == pages
-      and result.has_set == pages.has(:edge(:set_start))
+    some(items) => succeeds
+      and requested(result.selection, Choices { tray: trays.default }) == items
+      and result.has_set == items.has(:edge(:set_start))
     none => fails
   }
 

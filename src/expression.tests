@@ -1,4 +1,4 @@
-import ./selection { Page, Pages }
+import ./selection { Page, Items }
 
 // Shows a page as its tray and its number (_ for a blank), and a ! if it's simplex.
 fn label(page: Page) -> Text {
@@ -11,7 +11,7 @@ fn label(page: Page) -> Text {
 fn shown(text: Str, page_count: PageNumber = 20) -> Text {
   loaded = trays.parse("a = plain\nb = plain\nc = card") catch e { panic("{e}") }
   parsed = parse(text, page_count, loaded) catch e { return "{e.column}: {e.message}" }
-  labels = Pages(parsed.selection, loaded.default).map(item => match item {
+  labels = Items(parsed.selection, loaded.default).map(item => match item {
     :page(page) => label(page)
     :edge(:set_start) => "["
     :edge(:set_end) => "]"

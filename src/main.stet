@@ -9,10 +9,13 @@ import io
 import ./duplex { Sheets }
 import ./expression
 import ./grammar
-import ./outage { Outage }
+import ./outage {
+  Outage, chosen_source, first_stranded_sheet, no_row_is_stranded,
+  the_first_stranded_page_is_a_front,
+}
 import ./report
 import ./sets { ExactRow, Rows }
-import ./selection { Choices, PageNumber, Pages, Selection }
+import ./selection { Choices, PageNumber, Items, Selection }
 import ./trays { Tray, Trays }
 
 // Plans a two-sided print job, sheet by sheet. An expression such as '1@card, 2-10, (20-15,
@@ -59,7 +62,7 @@ fn write_line(line: Str, add: fn([u8]) fails io.Error) { add(line) }
 
 fn write_plan(
   take rows: Rows,
-  down: Outage,
+  outage: Outage,
   columns: report.Columns,
   add: fn([u8]) fails io.Error,
 ) {
@@ -70,7 +73,7 @@ fn write_plan(
       line == columns.heading()
     } else {
       plan.get(write_line.calls.size - 1) is some(row)
-        and down.source(row.sheet.front.tray) is some(tray)
+        and outage.source(row.sheet.front.tray) is some(tray)
         and line == columns.sheet_row(write_line.calls.size, row.set, tray.value, row.sheet)
     }
   }
@@ -83,24 +86,24 @@ fn write_plan(
     invariant 0 <= number <= plan.size and rows.remaining() == plan[number..]
 
     number += 1
-    tray = down.source(row.sheet.front.tray) else panic("a job with a stranded sheet was refused")
+    tray = outage.source(row.sheet.front.tray) else panic("a job with a stranded sheet was refused")
     write_line(columns.sheet_row(number, row.set, tray.value, row.sheet), add)
   }
 }
 
-fn print_plan(take rows: Rows, down: Outage, columns: report.Columns) {
-  io.with_stdout(add => write_plan(rows, down, columns, add))
+fn print_plan(take rows: Rows, outage: Outage, columns: report.Columns) {
+  io.with_stdout(add => write_plan(rows, outage, columns, add))
 }
 
 fn main() -> u8 {
-  claim before write_plan(rows, down, columns, _) {
+  claim before write_plan(rows, outage, columns, _) {
     any cli.read<Options>(_, _, _, _, _) returned options {
       any io.read(path, _) returned tray_bytes {
         any trays.parse(_) returned loaded {
           path == options.tray_file.path()
             and is_plan_for(options, tray_bytes, loaded, rows.remaining(), columns)
             and can_be_printed(rows.remaining(), options.page_count, loaded)
-            and works_around(down, options.down_names(), loaded, rows.remaining())
+            and works_around(outage, options.down_names(), loaded, rows.remaining())
         }
       }
     }
@@ -110,9 +113,8 @@ fn main() -> u8 {
   claim before refuse_stranded(tray) {
     any cli.read<Options>(_, _, _, _, _) returned options {
       any trays.parse(_) returned loaded {
-        grammar.meaning(options.expression, options.page_count, loaded) is some(pages)
-          and outage.first_stranded_sheet(duplex.layout(pages), options.down_names(), loaded)
-            == tray
+        grammar.meaning(options.expression, options.page_count, loaded) is some(items)
+          and first_stranded_sheet(duplex.layout(items), options.down_names(), loaded) == tray
       }
     }
   }
@@ -148,7 +150,7 @@ fn main() -> u8 {
   }
 
   names = options.down_names()
-  down = Outage(names, loaded) catch e {
+  outage = Outage(names, loaded) catch e {
     known = loaded.names().join(", ")
     return Failure.unknown_tray.report(
       "--down: there's no tray named \"{report.visible(e.name)}\": the file lists {known}"
@@ -159,12 +161,12 @@ fn main() -> u8 {
     return Failure.mistake.report(report.point_at(e, options.expression))
   }
 
-  proof every_sheet_is_accounted_for(wanted.selection, down, names, options.page_count, loaded)
-  pages = Pages(wanted.selection, loaded.default)
-  if down.first_stranded(pages) is some(tray) { return refuse_stranded(tray) }
+  proof every_sheet_is_accounted_for(wanted.selection, outage, names, options.page_count, loaded)
+  items = Items(wanted.selection, loaded.default)
+  if outage.first_stranded(items) is some(tray) { return refuse_stranded(tray) }
 
-  rows = Rows(Sheets(pages))
-  print_plan(rows, down, report.Columns(options.page_count, loaded, wanted.has_set)) catch e {
+  rows = Rows(Sheets(items))
+  print_plan(rows, outage, report.Columns(options.page_count, loaded, wanted.has_set)) catch e {
     return Failure.lost_output.report("the plan is incomplete: {e.unquoted()}")
   }
 

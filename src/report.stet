@@ -41,8 +41,8 @@ fn Columns.row(self, sheet: Str, set: Str, tray: Str, front: Str, back: Str, pap
   var numbers = sheet.pad_start("Sheet".size)
   if @has_set { numbers.add("  {set.pad_start("Sheet".size)}") }
 
-  sides = "{front.pad_start(@page_width)}  {back.pad_start(@page_width)}"
-  "{numbers}  {tray.pad_end(@tray_width)}  {sides}  {paper}\n"
+  pages = "{front.pad_start(@page_width)}  {back.pad_start(@page_width)}"
+  "{numbers}  {tray.pad_end(@tray_width)}  {pages}  {paper}\n"
 }
 
 // Shows the message, the line of the expression that it's about, and a caret under the mistake.

@@ -125,19 +125,19 @@ pub spec fn can_be_printed(page: Page, page_count: Int, trays: Trays) -> Bool {
 
 // Yields a selection's pages and the edges of its sets one at a time, so that a long job takes no
 // more memory than a short one. What comes next is at the end of `stack`.
-pub type Pages { stack: List<Pending> }
+pub type Items { stack: List<Pending> }
 
 data Pending { selection: Frozen<Selection>, around: Choices }
 
-pub fn Pages.new(take selection: Selection, default_tray: Frozen<Tray>) -> Pages {
+pub fn Items.new(take selection: Selection, default_tray: Frozen<Tray>) -> Items {
   claim result.remaining() == requested(old selection, Choices { tray: default_tray })
 
-  Pages {
+  Items {
     stack: [Pending { selection: Frozen.of(selection), around: Choices { tray: default_tray } }],
   }
 }
 
-pub spec fn Pages.remaining(self) -> [Item] { stacked(@stack) }
+pub spec fn Items.remaining(self) -> [Item] { stacked(@stack) }
 
 spec fn stacked(stack: [Pending]) -> [Item] {
   top = stack.last() else return []
@@ -145,7 +145,7 @@ spec fn stacked(stack: [Pending]) -> [Item] {
 }
 
 // Bounds the steps that can come before the next item.
-spec fn Pages.work(self) -> Int { @stack.sum(pending => work_in(pending.selection.value)) }
+spec fn Items.work(self) -> Int { @stack.sum(pending => work_in(pending.selection.value)) }
 
 spec fn work_in(selection: Selection) -> Int {
   claim result >= 1
@@ -158,7 +158,7 @@ spec fn work_in(selection: Selection) -> Int {
   }
 }
 
-pub Pages is Iterator {
+pub Items is Iterator {
   fn next(edit self) -> Item? {
     claim match result {
       some(item) => (old self).remaining() == [item] + @remaining()
@@ -199,7 +199,7 @@ pub Pages is Iterator {
 }
 
 // A job may be far too long to go through, so this looks at each range and repeated part just once.
-pub fn Pages.first_tray_where(take self, passes: fn(Frozen<Tray>) -> Bool) -> Frozen<Tray>? {
+pub fn Items.first_tray_where(take self, passes: fn(Frozen<Tray>) -> Bool) -> Frozen<Tray>? {
   claim result == first_tray_in((old self).remaining(), passes)
   claim terminates
 
@@ -230,14 +230,14 @@ pub fn Pages.first_tray_where(take self, passes: fn(Frozen<Tray>) -> Bool) -> Fr
   none
 }
 
-fn Pages.put_next(edit self, selection: Frozen<Selection>, around: Choices) {
+fn Items.put_next(edit self, selection: Frozen<Selection>, around: Choices) {
   claim @remaining() == requested(selection.value, around) + (old self).remaining()
   claim @work() == (old self).work() + work_in(selection.value)
 
   @stack.push(Pending { selection, around })
 }
 
-fn Pages.put_all_next(edit self, parts: [Frozen<Selection>], around: Choices) {
+fn Items.put_all_next(edit self, parts: [Frozen<Selection>], around: Choices) {
   claim @remaining()
     == parts.flat_map(part => requested(part.value, around)) + (old self).remaining()
   claim @work() == (old self).work() + parts.sum(part => work_in(part.value))

@@ -5,7 +5,7 @@ fn range(first: PageNumber, last: PageNumber) -> Frozen<Selection> {
 }
 
 fn pages(selection: Selection) -> List<Page> {
-  Pages(selection, tray("a")).filter_map(item => if item is :page(page) { page } else { none })
+  Items(selection, tray("a")).filter_map(item => if item is :page(page) { page } else { none })
 }
 
 // Shows each page as its tray and its number, or _ for a blank. The default tray is a.
@@ -30,13 +30,13 @@ test "the innermost tray wins, and only for its own part" {
 test "the largest numbers don't overflow, and a job needn't fit in memory" {
   most = Int.max_value()
   expect pages(:range(most - 1, most)).map(page => page.number) == [most - 1, most]
-  expect Pages(:repeat(range(most, 1), most), tray("a")).get(2) is some(:page(third))
+  expect Items(:repeat(range(most, 1), most), tray("a")).get(2) is some(:page(third))
     and third.number == most - 2
 }
 
 // The first of these trays that a page asks for. The default tray is a.
 fn first_of(names: [Text], selection: Selection) -> Text? {
-  Pages(selection, tray("a")).first_tray_where(asked => names.has(asked.name)).map(t => t.name)
+  Items(selection, tray("a")).first_tray_where(asked => names.has(asked.name)).map(t => t.name)
 }
 
 test "trays are searched in the order of the pages, and a blank has one too" {

@@ -1,5 +1,5 @@
 // Says which outermost set each sheet belongs to.
-import ./duplex { Laid, Sheet, Sheets, contents, sides }
+import ./duplex { Laid, Sheet, Sheets, contents, pages_on }
 
 // A row of the plan. `set` is the number of the sheet's outermost set, or none if it's in no set.
 pub data Row { sheet: Sheet, set: Int? }
@@ -75,7 +75,7 @@ pub proof fn keeps_every_sheet_in_order(laid: [Laid], depth: Int, begun: Int) {
 }
 
 pub proof fn adds_no_page(laid: [Laid], depth: Int, begun: Int) {
-  claim every page in numbered_from(laid, depth, begun).flat_map(row => sides(row.sheet)) {
+  claim every page in numbered_from(laid, depth, begun).flat_map(row => pages_on(row.sheet)) {
     laid.flat_map(one => contents(one)).has(:page(page))
   }
 }

@@ -10,23 +10,23 @@ spec fn is_plan_for(
   columns: report.Columns,
 ) -> Bool {
   tray_text = tray_bytes.utf8() else return false
-  pages = grammar.meaning(options.expression, options.page_count, loaded) else return false
+  items = grammar.meaning(options.expression, options.page_count, loaded) else return false
   trays.lists(tray_text.lines(), loaded.listed())
-    and plan == sets.numbered(duplex.layout(pages))
-    and columns.has_set == pages.has(:edge(:set_start))
+    and plan == sets.numbered(duplex.layout(items))
+    and columns.has_set == items.has(:edge(:set_start))
 }
 
 spec fn can_be_printed(plan: [ExactRow], page_count: Int, loaded: Trays) -> Bool {
-  every page in plan.flat_map(row => duplex.sides(row.sheet)) {
+  every page in plan.flat_map(row => duplex.pages_on(row.sheet)) {
     selection.can_be_printed(page, page_count, loaded)
   }
 }
 
 // Whether each sheet comes from the tray that's chosen for it while these trays are down.
-spec fn works_around(down: Outage, names: [Text], loaded: Trays, plan: [ExactRow]) -> Bool {
+spec fn works_around(outage: Outage, names: [Text], loaded: Trays, plan: [ExactRow]) -> Bool {
   every row in plan {
-    down.source(row.sheet.front.tray) is some(source)
-      and outage.chosen_source(row.sheet.front.tray, names, loaded) == source
+    outage.source(row.sheet.front.tray) is some(source)
+      and chosen_source(row.sheet.front.tray, names, loaded) == source
   }
 }
 
@@ -34,51 +34,51 @@ spec fn works_around(down: Outage, names: [Text], loaded: Trays, plan: [ExactRow
 // every sheet of the plan has real pages, and a tray that serves.
 proof fn every_sheet_is_accounted_for(
   job: Selection,
-  down: Outage,
+  outage: Outage,
   names: [Text],
   page_count: Int,
   loaded: Trays,
 ) {
   require selection.is_within(job, page_count, loaded)
   require every tray in loaded.listed() {
-    down.source(tray) == outage.chosen_source(tray, names, loaded)
+    outage.source(tray) == chosen_source(tray, names, loaded)
   }
 
   spec defaults = Choices { tray: loaded.default }
   spec items = selection.requested(job, defaults)
   spec laid = duplex.layout(items)
-  spec stranded = outage.first_stranded_sheet(laid, names, loaded)
-  claim selection.first_tray_in(items, tray => down.source(tray) is none) == stranded
+  spec stranded = first_stranded_sheet(laid, names, loaded)
+  claim selection.first_tray_in(items, tray => outage.source(tray) is none) == stranded
   claim can_be_printed(sets.numbered(laid), page_count, loaded)
-  claim if stranded is none { works_around(down, names, loaded, sets.numbered(laid)) }
+  claim if stranded is none { works_around(outage, names, loaded, sets.numbered(laid)) }
 
   selection.requests_only_real_pages_and_trays(job, defaults, page_count, loaded)
   duplex.keeps_every_page_in_order(items)
   sets.adds_no_page(laid, depth: 0, begun: 0)
-  outage.the_first_stranded_page_is_a_front(items, down, names, loaded)
+  the_first_stranded_page_is_a_front(items, outage, names, loaded)
   if stranded is none {
-    outage.no_row_is_stranded(laid, depth: 0, begun: 0, names, loaded)
-    fronts_have_sources(sets.numbered(laid), down, names, page_count, loaded)
+    no_row_is_stranded(laid, depth: 0, begun: 0, names, loaded)
+    fronts_have_sources(sets.numbered(laid), outage, names, page_count, loaded)
   }
 }
 
 proof fn fronts_have_sources(
   plan: [ExactRow],
-  down: Outage,
+  outage: Outage,
   names: [Text],
   page_count: Int,
   loaded: Trays,
 ) {
   require can_be_printed(plan, page_count, loaded)
   require every tray in loaded.listed() {
-    down.source(tray) == outage.chosen_source(tray, names, loaded)
+    outage.source(tray) == chosen_source(tray, names, loaded)
   }
 
   require every row in plan {
-    outage.chosen_source(row.sheet.front.tray, names, loaded) is not none
+    chosen_source(row.sheet.front.tray, names, loaded) is not none
   }
 
-  claim works_around(down, names, loaded, plan)
+  claim works_around(outage, names, loaded, plan)
 
-  prove every row in plan { duplex.sides(row.sheet).has(row.sheet.front) }
+  prove every row in plan { duplex.pages_on(row.sheet).has(row.sheet.front) }
 }

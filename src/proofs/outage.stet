@@ -41,7 +41,7 @@ pub spec fn first_stranded_sheet(laid: [Laid], names: [Text], trays: Trays) -> F
 // A back has its front's paper, so the tray that serves the front would serve the back too.
 pub proof fn the_first_stranded_page_is_a_front(
   items: [Item],
-  down: Outage,
+  outage: Outage,
   names: [Text],
   trays: Trays,
 ) {
@@ -49,16 +49,16 @@ pub proof fn the_first_stranded_page_is_a_front(
     if item is :page(page) { trays.listed().has(page.tray) }
   }
 
-  require every tray in trays.listed() { down.source(tray) == chosen_source(tray, names, trays) }
-  claim first_tray_in(items, tray => down.source(tray) is none)
+  require every tray in trays.listed() { outage.source(tray) == chosen_source(tray, names, trays) }
+  claim first_tray_in(items, tray => outage.source(tray) is none)
     == first_stranded_sheet(layout(items), names, trays)
 
   if items.size >= 1 {
-    the_first_stranded_page_is_a_front(items[1..], down, names, trays)
+    the_first_stranded_page_is_a_front(items[1..], outage, names, trays)
   }
 
   if items.size >= 2 {
-    the_first_stranded_page_is_a_front(items[2..], down, names, trays)
+    the_first_stranded_page_is_a_front(items[2..], outage, names, trays)
     if items[0] is :page(front) and items[1] is :page(back) {
       the_same_paper_has_a_source(front.tray, back.tray, names, trays)
     }

@@ -87,29 +87,29 @@ fn Job.grouped(self) -> Text {
 
 // A page or a blank. Its choices are none until some part around it makes them. `sets` names
 // each set that it's in, from the outermost, by the way to that set from the top of the job.
-data Side { text: Text, sets: List<Text> = [], source: Source? = none, is_simplex: Bool? = none }
+data Page { text: Text, sets: List<Text> = [], source: Source? = none, is_simplex: Bool? = none }
 
-fn Job.sides(self, way: Str = "") -> List<Side> {
+fn Job.pages(self, way: Str = "") -> List<Page> {
   match self {
-    :page(number) => [Side { text: "{number}" }]
-    :blank => [Side { text: "blank" }]
+    :page(number) => [Page { text: "{number}" }]
+    :blank => [Page { text: "blank" }]
     :range(from, to) => {
-      var sides = List<Side>()
-      for number in min(from, to)..=max(from, to) { sides.push(Side { text: "{number}" }) }
-      if from <= to { sides } else { sides.reversed() }
+      var pages = List<Page>()
+      for number in min(from, to)..=max(from, to) { pages.push(Page { text: "{number}" }) }
+      if from <= to { pages } else { pages.reversed() }
     }
-    :both(first, second) => first.sides("{way}<") + second.sides("{way}>")
-    :set(part) => part.sides("{way}[").map(side => Side { ..side, sets: ["{way}"] + side.sets })
+    :both(first, second) => first.pages("{way}<") + second.pages("{way}>")
+    :set(part) => part.pages("{way}[").map(page => Page { ..page, sets: ["{way}"] + page.sets })
     :repeat(part, copies) =>
-      List.filled_by(copies, at => part.sides("{way}{at}")).flat_map(one => one)
+      List.filled_by(copies, at => part.pages("{way}{at}")).flat_map(one => one)
     :from_tray(part, source) =>
-      part.sides(way).map(side => Side { ..side, source: side.source else source })
+      part.pages(way).map(page => Page { ..page, source: page.source else source })
     :with_sides(part, is_simplex) =>
-      part.sides(way).map(side => Side { ..side, is_simplex: side.is_simplex else is_simplex })
+      part.pages(way).map(page => Page { ..page, is_simplex: page.is_simplex else is_simplex })
   }
 }
 
-fn Printer.source(self, side: Side) -> Source { side.source else @default }
+fn Printer.source(self, page: Page) -> Source { page.source else @default }
 
 // A sheet would have come from this tray, and has none to come from instead.
 pub data NoTray { source: Source }
@@ -125,13 +125,13 @@ fn Printer.working_source(self, usual: Source, down: [Source]) -> Source {
 
 // Each run of duplex sides on one paper and in the same sets is cut into pairs.
 pub fn expected_rows(job: Job, printer: Printer, down: [Source]) -> List<Text> {
-  sides = job.sides()
-  outermost = Set.of(sides.filter_map(side => side.sets.first())).keys()
+  pages = job.pages()
+  outermost = Set.of(pages.filter_map(page => page.sets.first())).keys()
   var rows: List<Text> = [
     "Sheet{if outermost.is_empty() { "" } else { " Set" }} Tray Front Back Paper",
   ]
-  for run in sides.chunks_by(
-    side => (printer.load(printer.source(side)).stock, side.is_simplex == true, side.sets)
+  for run in pages.chunks_by(
+    page => (printer.load(printer.source(page)).stock, page.is_simplex == true, page.sets)
   ) {
     for pair in run.chunks(if run[0].is_simplex == true { 1 } else { 2 }) {
       source = printer.working_source(printer.source(pair[0]), down)
