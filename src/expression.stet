@@ -9,6 +9,7 @@ part proofs/expression
 
 import scan { Scanner }
 import ./grammar { Reading, Wanted, WantedPage }
+import ./messages
 import ./selection {
   Choices, Item, PageNumber, Selection, Sides, Times, copies, counted, is_within, requested,
 }
@@ -254,10 +255,7 @@ fn parse_tray(edit input: Scanner, trays: Trays) -> Frozen<Tray> {
   name = eat_word(edit input, name_characters)
   if name.is_empty() { fail input.error("expected a tray's name after the @") }
 
-  trays.find(name) else {
-    known = trays.names().join(", ")
-    fail error_in(input, name, "there's no tray named {name}: the file lists {known}")
-  }
+  trays.find(name) else fail error_in(input, name, messages.unknown_tray(name, trays))
 }
 
 fn parse_sides(edit input: Scanner) -> Sides {

@@ -9,6 +9,7 @@ import io
 import ./duplex { Sheets }
 import ./expression
 import ./grammar
+import ./messages
 import ./outage {
   Outage, chosen_source, first_stranded_sheet, no_row_is_stranded,
   the_first_stranded_page_is_a_front,
@@ -17,6 +18,8 @@ import ./report
 import ./sets { ExactRow, Rows }
 import ./selection { Choices, PageNumber, Items, Selection }
 import ./trays { Tray, Trays }
+
+// The comments on Options and its fields are the text of --help, so word them for the operator.
 
 // Plans a two-sided print job, sheet by sheet. An expression such as '1@card, 2-10, (20-15,
 // last)*2' lists pages and ranges. The part blank takes up one side and prints nothing. (...)
@@ -54,7 +57,7 @@ fn Failure.report(self, message: Str) -> u8 {
 }
 
 fn refuse_stranded(tray: Frozen<Tray>) -> u8 {
-  Failure.stranded.report("tray {tray.name} is down, and no working tray holds {tray.paper}")
+  Failure.stranded.report(messages.stranded_sheet(tray.value))
 }
 
 // A claim can't name the calls of `add`, so they all go through this. Only tests check that.
@@ -138,27 +141,24 @@ fn main() -> u8 {
   claim never uses write_line except [write_plan]
 
   options = cli.read<Options>("sheetplan", reject_repeats: true) catch e {
-    return Failure.usage.report(report.visible("{e} (see --help)"))
+    return Failure.usage.report(messages.bad_command_line(e))
   }
 
   tray_bytes = io.read(options.tray_file.path()) catch e {
-    return Failure.unreadable.report(report.visible(e.unquoted()))
+    return Failure.unreadable.report(messages.unreadable_file(e))
   }
 
   loaded = trays.parse(tray_bytes) catch e {
-    return Failure.mistake.report("{report.visible(options.tray_file.text())}: {e}")
+    return Failure.mistake.report(messages.bad_tray_file(options.tray_file.text(), e))
   }
 
   names = options.down_names()
   outage = Outage(names, loaded) catch e {
-    known = loaded.names().join(", ")
-    return Failure.unknown_tray.report(
-      "--down: there's no tray named \"{report.visible(e.name)}\": the file lists {known}"
-    )
+    return Failure.unknown_tray.report(messages.unknown_down_tray(e.name, loaded))
   }
 
   wanted = expression.parse(options.expression, options.page_count, loaded) catch e {
-    return Failure.mistake.report(report.point_at(e, options.expression))
+    return Failure.mistake.report(messages.bad_expression(e, options.expression))
   }
 
   proof every_sheet_is_accounted_for(wanted.selection, outage, names, options.page_count, loaded)
@@ -167,7 +167,7 @@ fn main() -> u8 {
 
   rows = Rows(Sheets(items))
   print_plan(rows, outage, report.Columns(options.page_count, loaded, wanted.has_set)) catch e {
-    return Failure.lost_output.report("the plan is incomplete: {e.unquoted()}")
+    return Failure.lost_output.report(messages.lost_output(e))
   }
 
   0

@@ -1,6 +1,4 @@
-// The text that the operator sees.
-import scan
-import unicode
+// The text of the plan: its heading and its rows.
 import ./duplex { Sheet }
 import ./trays { Tray, Trays }
 
@@ -39,32 +37,11 @@ fn cell(page_number: Int?) -> Text {
 // The paper is last because it's the only cell that may have spaces in it.
 fn Columns.row(self, sheet: Str, set: Str, tray: Str, front: Str, back: Str, paper: Str) -> Text {
   var numbers = sheet.pad_start("Sheet".size)
+
+  // The number of sets isn't known until the plan ends. A set's number is never above its sheet's,
+  // so at the Sheet column's width it fits for as long as that does.
   if @has_set { numbers.add("  {set.pad_start("Sheet".size)}") }
 
   pages = "{front.pad_start(@page_width)}  {back.pad_start(@page_width)}"
   "{numbers}  {tray.pad_end(@tray_width)}  {pages}  {paper}\n"
-}
-
-// Shows the message, the line of the expression that it's about, and a caret under the mistake.
-// All that comes before a mistake is ASCII, so each character there takes one column.
-pub fn point_at(mistake: scan.ParseError, expression: Str) -> Text {
-  spaced = expression.replace("\r\n", "\n").replace("\t", " ")
-  line = spaced.split('\n').get(mistake.line - 1) else panic("the mistake is in the expression")
-  place = if expression.has('\n') { "line {mistake.line}: " } else { "" }
-  "{place}{mistake.message}\n  {visible(line).trim_end()}\n  {"^".pad_start(mistake.column)}"
-}
-
-// Whatever a message repeats from the command line goes through this, so that a pasted character
-// can be seen, and can't act on the terminal.
-pub fn visible(text: Str) -> Text {
-  Text.from_chars(text.char_list().map(c => if is_hidden(c) { '\u{fffd}' } else { c }))
-}
-
-// Whether this is a control character, an invisible one, or one that passes for an ordinary space.
-fn is_hidden(c: Char) -> Bool {
-  c.is_unsafe_to_print()
-    or unicode.is_default_ignorable(c)
-    or unicode.category(c) is :format
-    or (c.is_space() and c != ' ')
-    or c == '\u{2800}'  // the blank Braille pattern
 }

@@ -14,6 +14,9 @@ pub type Tray {
 
 // A paper's name without the characters that show as nothing, such as a pasted zero-width space.
 // The words are spaced afresh, since one of those may have stood between two spaces.
+//
+// This decides which papers are the same, so it leaves out only what Unicode says can be ignored.
+// `messages.is_hidden` counts more, including a few format characters that do show.
 pub fn as_seen(paper: Str) -> Text {
   spec shown = paper.char_list().filter(c => not unicode.is_default_ignorable(c))
   claim result == unicode.words(Text.from_chars(shown)).join(" ")
@@ -65,7 +68,7 @@ pub table LineProblem | message: Str {
 
 pub type FileError = no_trays | bad_line(number: Int, problem: LineProblem)
 
-FileError is Shown {
+pub FileError is Shown {
   fn text(self) -> Text {
     match self {
       :no_trays => "no trays are listed"
