@@ -110,10 +110,11 @@ pub spec fn lists(lines: [Str], listed: [Frozen<Tray>]) -> Bool {
   describes(unicode.trim(line), tray.value) and lists(earlier, listed[..listed.size - 1])
 }
 
-fn parse_line(line: Str) -> Tray {
-  claim if succeeds { describes(line, result) }
+// Reads a trimmed line that's neither blank nor a comment.
+fn parse_entry(entry: Str) -> Tray {
+  claim if succeeds { describes(entry, result) }
 
-  (before, some(paper)) = line.cut('=') else fail LineProblem.no_equals_sign
+  (before, some(paper)) = entry.cut('=') else fail LineProblem.no_equals_sign
   name = unicode.trim(before)
   if name.is_empty() or not name.bytes.all(c => name_characters.has(c)) {
     fail LineProblem.bad_name
@@ -126,6 +127,24 @@ fn parse_line(line: Str) -> Tray {
   if tray.paper.chars.any(c => c.is_unsafe_to_print()) { fail LineProblem.unprintable_paper }
 
   tray
+}
+
+// Reads any line of the file, and adds its tray, if it has one, to those from the lines above.
+fn add_line(edit by_name: Map<Text, Frozen<Tray>>, line: Str) {
+  content = unicode.trim(line)
+
+  // These two have to come before the test for a comment, or that would drop a tray without a word:
+  // one that follows a stray line break in a comment, or one that's written as "#1 = A4".
+  if content.chars.any(is_line_break) { fail LineProblem.stray_line_break }
+  if is_numbered_tray(content) { fail LineProblem.numbered_tray }
+
+  // Only a whole line can be a comment, since papers have names like "20# bond" and "#10".
+  if content.is_empty() or content.starts_with("#") { return }
+
+  tray = parse_entry(content)
+  key = tray.name.lower_ascii()
+  if by_name.has(key) { fail LineProblem.repeated_name }
+  by_name[key] = Frozen.of(tray)
 }
 
 fn decode(contents: [u8]) -> Str {
@@ -153,19 +172,7 @@ pub fn parse(contents: [u8]) -> Trays {
     invariant lists(lines[..index], by_name.values())
     invariant every key, tray in by_name { key == tray.name.lower_ascii() }
 
-    // This comes first, since a comment could swallow the next tray just as a paper could.
-    content = unicode.trim(line)
-    if content.chars.any(is_line_break) { fail FileError.bad_line(index + 1, :stray_line_break) }
-
-    if is_numbered_tray(content) { fail FileError.bad_line(index + 1, :numbered_tray) }
-
-    // Only a whole line can be a comment, since papers have names like "20# bond" and "#10".
-    if content.is_empty() or content.starts_with("#") { continue }
-
-    tray = parse_line(content) catch problem { fail FileError.bad_line(index + 1, problem) }
-    key = tray.name.lower_ascii()
-    if by_name.has(key) { fail FileError.bad_line(index + 1, :repeated_name) }
-    by_name[key] = Frozen.of(tray)
+    add_line(edit by_name, line) catch problem { fail FileError.bad_line(index + 1, problem) }
   }
 
   default = by_name.values().first() else fail FileError.no_trays
