@@ -2,6 +2,7 @@
 # Runs long, wide and deep jobs through the built program, $PROGRAM. The expressions are close to
 # the 128 KiB that Linux allows for one argument.
 set -eu
+. "$(dirname "$0")/helpers.sh"
 
 printf 'upper = plain\nlower = plain\ncard = card\n' > trays
 
@@ -29,6 +30,7 @@ awk 'BEGIN {
   for (n = 1; n <= 150000; n++) printf "%5d  upper  %6d  %6d  plain\n", n, 2 * n - 1, 2 * n
 }' | cmp - plan
 
+# Wide and deep jobs.
 expect_last_row "$(repeated '1,' 65000)2@lower" '32501 lower 2 blank plain'
 expect_last_row "$(repeated '(' 65000)1-2$(repeated ')' 65000)" '1 upper 1 2 plain'
 expect_last_row "$(repeated '(' 32000)1$(repeated ',2)' 32000)" '16001 upper 2 blank plain'
@@ -36,13 +38,11 @@ expect_last_row "1$(repeated '*1' 65000)" '1 upper 1 blank plain'
 
 # Every comma here could be a thousands comma, but only the last makes a page of the document.
 expect_last_row "$(repeated '200,' 32000)300" '16001 upper 300 blank plain'
-code=0
-"$PROGRAM" "$(repeated '200,' 32000)1,200" --pages 1500 --trays trays > out 2> err || code=$?
-[ "$code" -eq 1 ]
+expect_exit 1 "$PROGRAM" "$(repeated '200,' 32000)1,200" --pages 1500 --trays trays
 diff /dev/null out
 [ "$(tail -n 1 err)" = "  $(repeated ' ' 128001)^" ]
 
-# The same for sets, past set 99,999.
+# This compares every row of a plan that has sets, and goes past set 99,999.
 "$PROGRAM" '([1-2], blank/simplex)*110000' --pages 2 --trays trays > plan
 awk 'BEGIN {
   print "Sheet    Set  Tray   Front   Back  Paper"
@@ -52,6 +52,7 @@ awk 'BEGIN {
   }
 }' | cmp - plan
 
+# Wide and deep jobs with sets.
 expect_last_row "$(repeated '[' 65000)1-2$(repeated ']' 65000)*3" '3 3 upper 1 2 plain'
 expect_last_row "$(repeated '[(' 21000)1$(repeated '),2]' 21000)" '21000 1 upper 2 blank plain'
 expect_last_row "$(repeated '[1],' 32000)2" '32001 - upper 2 blank plain'
@@ -63,11 +64,9 @@ expect_last_row "$(repeated '[(' 21000)1$(repeated '),2]' 21000)" '21000 1 lower
 expect_last_row "$(repeated '(' 18000)1@upper$(repeated ')@card' 18000)" '1 upper 1 blank plain' --down card
 
 # A sheet with no tray is found at once, though it would take forever to reach.
-code=0
-"$PROGRAM" '1-last*9223372036854775807, 1@card' --pages 1000 --trays trays --down card > out 2> err || code=$?
-[ "$code" -eq 1 ]
+expect_exit 1 "$PROGRAM" '1-last*9223372036854775807, 1@card' --pages 1000 --trays trays --down card
 diff /dev/null out
-grep -q 'tray card is down' err
+expect_text err 'tray card is down'
 
 # Half of 100,000 trays are down, and each sheet's stand-in is the first of the others.
 seq 100000 | sed 's/.*/t& = plain/' > trays
