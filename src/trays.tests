@@ -1,3 +1,5 @@
+import ./tests/characters { characters_with }
+
 fn is_same_paper(a: Str, b: Str) -> Bool { Tray("a", a).paper_key == Tray("b", b).paper_key }
 
 test "the first tray is the default, and comments and blank lines are skipped" {
@@ -29,15 +31,7 @@ test "case, spacing and the way an accent is typed don't make a paper different"
 // Unicode's own list of the characters that show as nothing. Those that change the direction of
 // text are left out, since they're refused.
 fn invisible_characters() -> List<Char> {
-  ranges = unicode.property_ranges("Default_Ignorable_Code_Point") else panic("it's a property")
-  var found = List<Char>()
-  for range in ranges.chunks(2) {
-    for code in range[0]..=range[1] {
-      if Char.of(u32(code)) is some(c) and not c.is_unsafe_to_print() { found.push(c) }
-    }
-  }
-
-  found
+  characters_with("Default_Ignorable_Code_Point").filter(c => not c.is_unsafe_to_print())
 }
 
 test "no invisible character makes a paper different, wherever it is" {

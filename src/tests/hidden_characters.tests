@@ -1,6 +1,6 @@
 // A message that repeats an argument shows each character that would be hidden.
-import unicode
 import server/scenarios { run_command, write_file }
+import ./characters { characters_with }
 import ./command { no_page, plan, refused, run_arguments, three_trays, with_trays }
 
 test "an invisible character in an expression is shown above the caret" with scenarios {
@@ -38,11 +38,7 @@ test "a message shows a pasted character, and doesn't pass on an escape" with sc
 fn hidden_characters() -> List<Char> {
   var found = Set.of(['\u{2800}'])
   for property in ["Control", "Format", "White_Space", "Default_Ignorable_Code_Point"] {
-    for range in (unicode.property_ranges(property) else panic("it's a property")).chunks(2) {
-      for code in range[0]..=range[1] {
-        if Char.of(u32(code)) is some(c) and c is not '\0' | ' ' { found.add(c) }
-      }
-    }
+    found.extend(characters_with(property).filter(c => c is not '\0' | ' '))
   }
 
   found.keys()
