@@ -1,9 +1,14 @@
 # sheetplan
 
-Turns a short page selection into a sheet-by-sheet plan for two-sided printing.
+sheetplan is a command for the operator of a print shop. You describe a job in a short expression,
+which says what pages to print, in what order, how many times and from which paper trays. sheetplan
+writes a plan for printing it on both sides of the paper, with a row for each sheet that shows its
+tray, its front and its back. It sends nothing to the printer.
 
-Build it with `stet build -o tmp/sheetplan`. Then give it an expression, the document's page count,
-and a file that says which paper is in each tray:
+## Planning a job
+Build the command with `stet build -o tmp/sheetplan`. Then give it an expression, the document's page
+count, and a file that says which paper is in each tray. This job prints page 1 from the card tray,
+then pages 2 to 4, then 20 down to 18 from the lower tray, and then page 3 twice.
 
     $ cat > trays.txt <<END
     upper = A4 plain
@@ -18,9 +23,16 @@ and a file that says which paper is in each tray:
         4  lower     19     18  A4 plain
         5  upper      3      3  A4 plain
 
-A back stays blank where a set starts or ends, where its front or the next page is simplex, where
-the paper changes, or where the job ends. A sheet comes from its front page's tray, so page 20
-shares sheet 3: `lower` holds the same paper as `upper`.
+The back of sheet 1 stays blank, because page 2 needs different paper. A sheet comes from its front
+page's tray, and page 20 can share sheet 3 because `lower` holds the same paper as `upper`.
+
+Pages are *duplex* by default, which means that two of them may share a sheet. You can keep pages
+apart in two ways:
+- A *simplex* page is printed on the front of a sheet of its own, as a form might be.
+- A *set* is a group of pages that shares no sheet with anything else, such as one copy of a booklet.
+
+So a back stays blank where the paper changes, where its front or the next page is simplex, where a
+set starts or ends, or where the job ends.
 
 ## Expressions
 Put the expression in quotes, since `*`, parentheses and brackets mean something to the shell.
@@ -78,12 +90,14 @@ paper's name can't have one, though a comment can.
 a tray that's out of order, use `--down` instead.
 
 A line such as `#1 = A4 plain`, with just digits and any spaces between the `#` and the `=`, is
-refused. Write `1 = A4 plain` for a tray, or `# 1 = A4 plain` for a comment.
+refused. Write `1 = A4 plain` for a tray, or `# 1 = A4 plain` for a comment. A zero-width space
+doesn't count as a space there, so with one pasted before the `=`, the line is a comment.
 
 ## A tray that's down
 Say `--down TRAY`, once for each tray that's out of order, and leave the tray file and the expression
-as they are. Each sheet that would have come from it comes from the file's earliest working tray
-**with the same paper**. Nothing else in the plan moves.
+as they are. The name may be in either case. Each sheet that would have come from that tray comes
+from the file's earliest working tray **with the same paper**, and its row shows that stand-in. No
+page moves, and no column's width changes.
 
     $ tmp/sheetplan '1@card, 2-5' --pages 5 --trays trays.txt --down upper
     Sheet  Tray   Front   Back  Paper
@@ -91,7 +105,8 @@ as they are. Each sheet that would have come from it comes from the file's earli
         2  lower      2      3  A4 plain
         3  lower      4      5  A4 plain
 
-If no working tray holds a sheet's paper, the job is refused, and no part of the plan is printed.
+If no working tray holds a sheet's paper, the job is refused, and no part of the plan is printed,
+however late that sheet comes. The message names the tray of the first such sheet.
 
     $ tmp/sheetplan '1@card, 2-5' --pages 5 --trays trays.txt --down card
     sheetplan: tray card is down, and no working tray holds A4 card stock
@@ -112,32 +127,62 @@ The exit code is 1 for a mistake in the expression or the tray file, or a sheet 
 from. It's 2 for a wrong command line, such as a second `--pages` or `--trays`, or an unknown tray
 after `--down`, and for a file that can't be read. It's 3 if the plan couldn't be written in full.
 
-## What's proved, and what's tested
-The proofs start once the command line has been read. They end at what's chosen for each row of the
-plan: its number, set, tray, front and back. Turning that into the text that you see is only tested.
+## What's proved, and what's only tested
+What's proved holds for every input, while what's tested has been tried on some. The proofs start
+once the command line has been read. They end at what's chosen for each row of the plan: its number,
+set, tray, front and back. They take the claims of Stet's libraries as given.
 
-Proved:
+Everything below relies on the step before the proofs and the step after them:
+- Reading the command line is only tested. That includes refusing a second `--pages` or `--trays`,
+  and collecting every name after `--down`.
+- Turning the heading and the rows into text is only tested. That includes the columns' widths, and
+  that each column shows what was chosen for it, such as a stand-in and its paper.
+
+### You get the pages that you asked for
+These are proved:
 - An expression is accepted just when it follows the grammar in src/grammar.stet, which also says
-  what it means. The sheets hold the pages and `blank`s that it asks for, in that order and exactly
-  that many times. Each asks for the innermost tray and sides around it, or else the default.
-- That grammar refuses a comma that meets the three conditions under "Thousands commas".
+  what it means. That grammar refuses a comma that meets the three conditions under "Thousands
+  commas".
+- The sheets hold the pages and `blank`s that the expression asks for, in that order and exactly that
+  many times. Each asks for the innermost tray and sides around it, or else the default.
+- Every page is one that the document has.
+
+### Each page is on the paper that you chose
+These are proved:
 - If the tray file is accepted, the trays are just those on its lines, each with its line's paper,
   and the first is the default. No tray's line has a second `=`.
-- Every page is one that the document has, and every tray is one that the file lists.
+- Every tray in the plan is one that the file lists.
+- Two sides share a sheet only if they ask for the same paper.
+
+It's only tested which spellings count as the same paper, which tray files are accepted, and which
+others are refused, such as one with `#1 = A4`.
+
+### The stack can be split, and no back is wasted
+These are proved:
 - A set shares no sheet with anything outside it, not even its next copy. A simplex page or `blank`
   has a sheet to itself.
-- Two sides share a sheet only if they ask for the same paper.
 - Unless it's a `blank`, a back is empty only where a set starts or ends, where its front or the next
   side is simplex, where the paper changes, or where the job ends.
 - The plan gets a Set column just when the expression has a set.
-- All the sheets of an outermost set get one number, and the next set gets the next. This is proved
-  only if each set's start has a matching end and no set is empty. That every job is so is only tested.
+- All the sheets of an outermost set get one number, and the next set gets the next, provided that
+  each set's start has a matching end and no set is empty.
+
+It's only tested that every job meets that last condition.
+
+### No sheet comes from a tray that's down
+These are proved:
+- The names that are collected after `--down` are matched against the file's, in either case.
 - A sheet comes from its front's tray, or if that's down, from the earliest working tray with the
   same paper. So no sheet comes from a tray that's down, or is of other paper.
 - A job is refused for want of a tray just when a sheet has none to come from. The refusal is about
   the first such sheet's tray.
 - A job that takes no sheet from a tray that's down has the same sheets, from the same trays, as
   without `--down`.
+
+It's only tested that the refusal's message names that tray.
+
+### You get the whole plan, or you're told why not
+These are proved:
 - A job that's refused gets no part of a plan. Once the options, the tray file and the expression are
   accepted, and every sheet has a tray, the plan is started.
 - The plan is a heading and then one row for each sheet, in order and numbered from 1. If a job ends
@@ -145,19 +190,14 @@ Proved:
 - Parsing the tray file, parsing the expression and finding the next page always end, and don't
   crash, unless memory runs out.
 
-Only tested:
-- Reading the command line. That includes refusing a second `--pages` or `--trays`, and collecting
-  every name after `--down`, which the rules above rely on. The names that are collected are proved
-  to be matched against the file's, in either case.
-- Which other tray files are refused, such as one with `#1 = A4`, and which are accepted. Also which
-  spellings count as the same paper.
-- The text of the heading and the rows: that each column shows what was chosen for it, such as the
-  tray that stands in for one that's down, and that tray's paper. Also the columns' widths.
-- That each row reaches standard output once, with nothing else among the rows.
-- The error messages, including the tray, line or column that they name or point at, how they show
-  a hidden character, and which of several mistakes is reported.
-- That the rest of the command ends, and doesn't crash.
+These are only tested:
+- Each row reaches standard output once, with nothing else among the rows.
+- An error message has the right words, names or points at the right tray, line or column, and shows
+  any hidden character. Of several mistakes, the right one is reported.
+- The rest of the command ends, and doesn't crash.
 
-The whole command is compared with a simple model on generated jobs, tray files and trays that are
-down, and is run on a job of ten million pages. The proofs take the claims of Stet's libraries as
-given.
+### Running the checks
+`stet prove --thorough` checks the proofs, and `stet test --thorough --scripts` runs the tests. A
+module's own tests are beside it in src/. Those in src/tests/ run the whole command, and compare it
+with a simple model on generated jobs, tray files and trays that are down. The scripts in test/ run
+the built command, on jobs of up to ten million pages.
