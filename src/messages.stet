@@ -12,14 +12,14 @@ pub fn unreadable_file(error: io.Error) -> Text { visible(error.unquoted()) }
 
 pub fn bad_tray_file(file_name: Str, error: FileError) -> Text { "{visible(file_name)}: {error}" }
 
-// A name after an @ has a caret under it, and is one plain word, so it needs no quotes.
+// A name after an @ has a caret under it, and is one word of ASCII, so it's shown as it is.
 pub fn unknown_tray(name: Str, trays: Trays) -> Text {
-  "there's no tray named {visible(name)}: the file lists {trays.names().join(", ")}"
+  "there's no tray named {name}: the file lists {trays.names().join(", ")}"
 }
 
 // A name after --down is quoted, since it may be empty or have spaces in it.
 pub fn unknown_down_tray(name: Str, trays: Trays) -> Text {
-  quoted = "\"{name}\""
+  quoted = "\"{visible(name)}\""
   "--down: {unknown_tray(quoted, trays)}"
 }
 
